@@ -1,0 +1,64 @@
+type Femto = Int where -4_000_000_000_000_000 <= it <= 4_000_000_000_000_000
+
+fn from_whole(femto: [Femto; 3]) -> MagneticMoment {
+  from_femto(F64(femto[0]), F64(femto[1]), F64(femto[2]))
+}
+
+test "components come back as they were written" {
+  moment = MagneticMoment(3e-9, -1.25e-11, 0.0)
+  expect Axis.all.map(axis => moment.along(axis)) == [3e-9, -1.25e-11, 0.0]
+  expect "{moment}" == "(3e-9, -1.25e-11, 0) A·m²"
+}
+
+test "a component is rounded to the nearest 1e-15, and never to -0" {
+  expect "{MagneticMoment(1.4e-15, -1.6e-15, -1e-17)}" == "(1e-15, -2e-15, 0) A·m²"
+}
+
+test "moments subtract axis by axis" {
+  difference = MagneticMoment(3e-9, 2e-9, 1e-9) - MagneticMoment(1e-11, -2e-11, 4e-9)
+  expect difference == MagneticMoment(2.99e-9, 2.02e-9, -3e-9)
+}
+
+test "a component that's too large or isn't a number is refused" {
+  bad = each(4.000001, -4.000001, F64.infinity(), 0.0 / 0.0)
+  expect MagneticMoment(bad, 0.0, 0.0) fails OutOfRange {}
+  expect MagneticMoment(0.0, bad, 0.0) fails OutOfRange {}
+  expect MagneticMoment(0.0, 0.0, bad) fails OutOfRange {}
+}
+
+test "a mean can be rounded to a whole moment" {
+  mean = MagneticMoment(1e-12, 2e-12, 0.0) / 3
+  expect mean.rounded() == MagneticMoment(3.33e-13, 6.67e-13, 0.0)
+}
+
+test "the holder's moment can be subtracted and added back" (a: [Femto; 3], b: [Femto; 3]) {
+  moment = from_whole(a)
+  holder = from_whole(b)
+  expect (moment - holder) + holder == moment
+}
+
+test "that holds for moments of very different sizes, where plain floats fail" {
+  sizes = [
+    0.0,
+    1e-15,
+    -3.3e-13,
+    1e-11 / 3.0,
+    7.1e-9,
+    -2e-4 / 7.0,
+    0.1,
+    3.999999999999999,
+    -4.0,
+    4.0,
+  ]
+  var plain_failures = 0
+  for a in sizes {
+    for b in sizes {
+      moment = MagneticMoment(a, b, -a)
+      holder = MagneticMoment(b, a, b)
+      expect (moment - holder) + holder == moment
+      if (a - b) + b != a { plain_failures += 1 }
+    }
+  }
+
+  expect plain_failures > 0
+}
