@@ -12,3 +12,5 @@ pub fn PerAxis.along(self, axis: Axis) -> T {
     :z => @z
   }
 }
+
+pub fn PerAxis.same(value: T) -> PerAxis<T> { PerAxis { x: value, y: value, z: value } }

@@ -1,0 +1,46 @@
+// Laws about several readings. The package's users can't import this file.
+
+import ./core/axes { PerAxis }
+import ./core/counter { JumpLimit }
+import ./core/protocol { Counters }
+import ./core/tracking { Track }
+
+// Tracks the true flux along a path, seeing only the wrapped counters. As long as each step is
+// physically possible, the counts never drift and there's never a false alarm.
+pub fn track_path(start: PerAxis<Int>, path: [PerAxis<Int>], limit: JumpLimit) -> Track {
+  proved require every at in 0..path.size {
+    is_possible(position(start, path, at), path[at], limit)
+  }
+
+  claim result.is_clean and measures(result, start, position(start, path, path.size))
+
+  var track = Track.zeroed_at(wrapped(start))
+  for at, flux in path {
+    invariant track.is_clean and measures(track, start, position(start, path, at))
+    invariant track.counters == wrapped(position(start, path, at))
+
+    track = track.followed_by(wrapped(flux), limit)
+  }
+
+  track
+}
+
+fn wrapped(flux: PerAxis<Int>) -> Counters {
+  Counters { x: u16.wrap(flux.x), y: u16.wrap(flux.y), z: u16.wrap(flux.z) }
+}
+
+spec fn position(start: PerAxis<Int>, path: [PerAxis<Int>], steps: Int) -> PerAxis<Int> {
+  path.get(steps - 1) else start
+}
+
+spec fn is_possible(from: PerAxis<Int>, to: PerAxis<Int>, limit: Int) -> Bool {
+  (to.x - from.x).abs() <= limit
+    and (to.y - from.y).abs() <= limit
+    and (to.z - from.z).abs() <= limit
+}
+
+spec fn measures(track: Track, start: PerAxis<Int>, flux: PerAxis<Int>) -> Bool {
+  track.counts.x == flux.x - start.x
+    and track.counts.y == flux.y - start.y
+    and track.counts.z == flux.z - start.z
+}
