@@ -4,7 +4,11 @@ pub module
 
 must only panic explicitly
 
+import ./core/axes
 import ./core/protocol { Counters }
+
+pub type Axis = axes.Axis
+pub type PerAxis<T: Plain> = axes.PerAxis<T>
 
 // The serial line to one instrument. The program opens the device and provides this port. Its
 // operations have no `reads` or `writes` verb, since only a fully trusted package may call those.

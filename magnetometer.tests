@@ -1,13 +1,6 @@
-import crc
-
 const sample = Counters { x: 1, y: 2, z: 3 }
 
-fn sample_reply(sequence: u16) -> List<u8> {
-  var frame = List<u8>()
-  for word in [0xa544, sequence, sample.x, sample.y, sample.z] { frame.put_be16(word) }
-  frame.put_be32(crc.crc32(0, frame))
-  frame
-}
+fn sample_reply(sequence: u16) -> List<u8> { reply_frame(sequence, sample) }
 
 // Scripts the line to accept a request, and then to deliver these chunks.
 fn script_line(chunks: [List<u8>]) {
@@ -68,4 +61,38 @@ test "a read reports a closed line and a cancel" {
   script_line([])
   Serial.read.answer_next(:canceled)
   expect poll(7, 100) fails :canceled
+}
+
+test "the simulated counters wrap" with Serial = SimulatedMagnetometer() {
+  expect poll(0, 100) == Counters { x: 65_535, y: 0, z: 65_000 }
+  Serial.shift_flux(:x, 2)
+  Serial.shift_flux(:y, -3)
+  Serial.shift_flux(:z, 65_536 + 600)
+  expect poll(1, 100) == Counters { x: 1, y: 65_533, z: 64 }
+}
+
+test "a simulated fault spoils one reply" with Serial = SimulatedMagnetometer() {
+  at = each(0..14)
+  for fault in [Fault.garbled(at, 0x10), Fault.byte_lost(at)] {
+    Serial.spoil_reply(fault)
+    expect poll(0, 100) fails :bad_reply
+  }
+
+  Serial.spoil_reply(:lost)
+  expect poll(1, 100) fails :no_reply
+
+  Serial.spoil_reply(:noise([0xa5, 0x44, 0, 2]))
+  expect poll(2, 100).x == 65_535
+}
+
+test "a simulated late reply isn't taken for the next one" with Serial = SimulatedMagnetometer() {
+  Serial.spoil_reply(:late)
+  expect poll(0, 100) fails :no_reply
+  Serial.shift_flux(:y, 9)
+  expect poll(1, 100).y == 9
+}
+
+test "the simulated instrument can be unplugged" with Serial = SimulatedMagnetometer() {
+  Serial.unplug()
+  expect poll(0, 100) fails :disconnected
 }

@@ -1,0 +1,95 @@
+// A simulated instrument, for testing measurement sequences. It builds and checks its own frames,
+// so that a mistake in the driver's isn't repeated here.
+
+import crc
+
+// What can go wrong with one reply.
+pub type Fault =
+  // The bits of a mask are flipped in the byte at a position.
+  | garbled(FramePosition, BitMask)
+  | byte_lost(FramePosition)
+  // These bytes arrive first, and then the intact reply.
+  | noise(List<u8>)
+  // The reply never comes.
+  | lost
+  // The reply only comes once the next request has been sent.
+  | late
+
+pub type FramePosition = Int where 0 <= it < 14
+pub type BitMask = u8 where it != 0
+
+pub shared type SimulatedMagnetometer {
+  // Where the counters stand with nothing in the chamber. The default is at or near the ends of
+  // their range, so that most tests see them wrap.
+  baseline: PerAxis<u16> = PerAxis { x: 65_535, y: 0, z: 65_000 },
+  faults: Deque<Fault> = Deque(),
+  outgoing: List<u8> = [],
+  held_back: List<u8> = [],
+  is_plugged_in: Bool = true,
+}
+
+pub fn SimulatedMagnetometer.new() -> SimulatedMagnetometer { SimulatedMagnetometer {} }
+
+// Shifts one counter for good. That's a flux jump if it's over the driver's limit, and drift if
+// not.
+pub fn SimulatedMagnetometer.shift_flux(edit self, axis: Axis, counts: Int) {
+  shift = u16.wrap(counts)
+  match axis {
+    :x => @baseline.x = @baseline.x +% shift
+    :y => @baseline.y = @baseline.y +% shift
+    :z => @baseline.z = @baseline.z +% shift
+  }
+}
+
+// Spoils the next reply that doesn't have a fault yet.
+pub fn SimulatedMagnetometer.spoil_reply(edit self, take fault: Fault) { @faults.push_back(fault) }
+
+pub fn SimulatedMagnetometer.unplug(edit self) { @is_plugged_in = false }
+
+pub SimulatedMagnetometer is Serial {
+  // Each write has to be one whole request, as the driver's are.
+  fn write(edit self, bytes: [u8]) -> Serial.write {
+    if not @is_plugged_in { return :closed }
+    if requested_sequence(bytes) is some(sequence) { @answer(sequence) }
+    :sent
+  }
+
+  // Like a real line, this delivers a few bytes at a time.
+  fn read(edit self) -> Serial.read {
+    if not @is_plugged_in { return :closed }
+    if @outgoing.is_empty() { return :timed_out }
+    chunk = copy @outgoing.first_items(5)
+    @outgoing.remove_range(0, chunk.size)
+    :received(chunk)
+  }
+}
+
+fn SimulatedMagnetometer.answer(edit self, sequence: u16) {
+  @outgoing.append(replace(edit @held_back, []))
+
+  var frame = reply_frame(sequence, @baseline)
+  if @faults.pop_front() is some(fault) {
+    match fault {
+      :garbled(at, mask) => frame[at] ^= mask
+      :byte_lost(at) => _ = frame.remove(at)
+      :noise(bytes) => @outgoing.extend(bytes)
+      :lost => frame.clear()
+      :late => swap(edit @held_back, edit frame)
+    }
+  }
+
+  @outgoing.append(frame)
+}
+
+fn requested_sequence(frame: [u8]) -> u16? {
+  if frame.size != 8 or frame.be16(0) != 0xa552 { return none }
+  if frame.be32(4) != crc.crc32(0, frame[..4]) { return none }
+  frame.be16(2)
+}
+
+fn reply_frame(sequence: u16, counters: PerAxis<u16>) -> List<u8> {
+  var frame = List<u8>()
+  for word in [0xa544, sequence, counters.x, counters.y, counters.z] { frame.put_be16(word) }
+  frame.put_be32(crc.crc32(0, frame))
+  frame
+}
