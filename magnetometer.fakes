@@ -3,6 +3,12 @@
 
 import crc
 
+// A test that says `with magnetometer` gets this instrument.
+with Serial = replaceable(SimulatedMagnetometer())
+
+// The simulated instrument's calibration, unless it's given another.
+pub const simulated_scale = PerAxis<Scale> { x: 1e-12, y: 1e-12, z: 1e-12 }
+
 // What can go wrong with one reply.
 pub type Fault =
   // The bits of a mask are flipped in the byte at a position.
@@ -19,6 +25,9 @@ pub type FramePosition = Int where 0 <= it < 14
 pub type BitMask = u8 where it != 0
 
 pub shared type SimulatedMagnetometer {
+  scale: PerAxis<Scale>,
+  // What's in the chamber.
+  load: MagneticMoment = MagneticMoment.zero(),
   // Where the counters stand with nothing in the chamber. The default is at or near the ends of
   // their range, so that most tests see them wrap.
   baseline: PerAxis<u16> = PerAxis { x: 65_535, y: 0, z: 65_000 },
@@ -28,7 +37,14 @@ pub shared type SimulatedMagnetometer {
   is_plugged_in: Bool = true,
 }
 
-pub fn SimulatedMagnetometer.new() -> SimulatedMagnetometer { SimulatedMagnetometer {} }
+pub fn SimulatedMagnetometer.new(scale: PerAxis<Scale> = simulated_scale) -> SimulatedMagnetometer {
+  SimulatedMagnetometer { scale }
+}
+
+// Replaces what's in the chamber. For a specimen on its holder, pass the sum of their moments.
+pub fn SimulatedMagnetometer.insert(edit self, moment: MagneticMoment) { @load = moment }
+
+pub fn SimulatedMagnetometer.empty(edit self) { @load = MagneticMoment.zero() }
 
 // Shifts one counter for good. That's a flux jump if it's over the driver's limit, and drift if
 // not.
@@ -67,7 +83,7 @@ pub SimulatedMagnetometer is Serial {
 fn SimulatedMagnetometer.answer(edit self, sequence: u16) {
   @outgoing.append(replace(edit @held_back, []))
 
-  var frame = reply_frame(sequence, @baseline)
+  var frame = reply_frame(sequence, PerAxis { x: @shown(:x), y: @shown(:y), z: @shown(:z) })
   if @faults.pop_front() is some(fault) {
     match fault {
       :garbled(at, mask) => frame[at] ^= mask
@@ -79,6 +95,12 @@ fn SimulatedMagnetometer.answer(edit self, sequence: u16) {
   }
 
   @outgoing.append(frame)
+}
+
+fn SimulatedMagnetometer.shown(self, axis: Axis) -> u16 {
+  counts = (@load.along(axis) / @scale.along(axis)).round().to_int()
+    else panic("the moment is too large to simulate")
+  @baseline.along(axis) +% u16.wrap(counts)
 }
 
 fn requested_sequence(frame: [u8]) -> u16? {

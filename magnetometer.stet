@@ -5,10 +5,17 @@ pub module
 must only panic explicitly
 
 import ./core/axes
+import ./core/counter
+import ./core/moments
 import ./core/protocol { Counters }
+import ./core/tracking { Track }
 
 pub type Axis = axes.Axis
 pub type PerAxis<T: Plain> = axes.PerAxis<T>
+pub type Change = counter.Change
+pub type JumpLimit = counter.JumpLimit
+pub type MagneticMoment = moments.MagneticMoment
+pub type OutOfRange = moments.OutOfRange
 
 // The serial line to one instrument. The program opens the device and provides this port. Its
 // operations have no `reads` or `writes` verb, since only a fully trusted package may call those.
@@ -19,6 +26,51 @@ pub port Serial {
   // Waits for at least one byte, and returns what has arrived.
   read() within 2s -> received(List<u8>) | closed
     guarded claim if result is :received(bytes) { bytes.size > 0 }
+}
+
+// The moment of one count in A·m², which is negative if the axis points the other way. Under 1e-15,
+// a count would be lost when the moment is rounded.
+pub type Scale = F64 where it.is_finite() and it.abs() >= 1e-15
+
+pub data Settings {
+  scale: PerAxis<Scale>,
+  jump_limit: JumpLimit,
+  // How many stray bytes to put up with in the wait for one reply. A line that never goes quiet
+  // would otherwise keep the driver waiting forever.
+  max_noise_bytes: Size = 4096,
+}
+
+// It's unique, since a copy would reuse sequence numbers and could take the original's replies.
+pub unique type Magnetometer {
+  pub readonly settings: Settings,
+  next_sequence: u16 = 0,
+  // This is none until the first zero.
+  track: Track? = none,
+}
+
+pub type Reading {
+  // How far each counter has moved since the zero, without wrapping.
+  pub readonly counts: PerAxis<Int>,
+  // How far each moved since the last reading.
+  pub readonly changes: PerAxis<Change>,
+  // Which of those changes exceeded the limit.
+  pub readonly jumps: PerAxis<Bool>,
+  // Whether there has been no jump since the zero, in this reading or an earlier one.
+  pub readonly is_clean: Bool,
+  // The counts as a moment, with any jumps still in it.
+  pub readonly raw: MagneticMoment,
+}
+
+pub data NotZeroed {}
+
+pub NotZeroed is Shown {
+  fn text(self) -> Text { "the magnetometer has to be zeroed before it's read" }
+}
+
+pub data FluxJump {}
+
+pub FluxJump is Shown {
+  fn text(self) -> Text { "the flux has jumped since the magnetometer was zeroed" }
 }
 
 pub type LineError = no_reply | bad_reply | too_much_noise | disconnected | canceled
@@ -33,6 +85,77 @@ pub LineError is Shown {
       :canceled => "the wait for the magnetometer was canceled"
     }
   }
+}
+
+pub fn Magnetometer.new(settings: Settings) -> Magnetometer { Magnetometer { settings } }
+
+// Takes the counters as they stand for a moment of zero, and forgets any earlier jump. Call it
+// with nothing in the chamber.
+pub fn Magnetometer.zero(edit self) fails LineError uses Serial {
+  claim if fails { identical(@track, old @track) }
+  claim if succeeds {
+    last poll returned counters and identical(@track, some(Track.zeroed_at(counters)))
+  }
+
+  @track = Track.zeroed_at(@fetch_counters())
+}
+
+// Takes one reading. If it fails, it's safe to try again.
+pub fn Magnetometer.read(edit self) -> Reading fails NotZeroed | LineError | OutOfRange
+    uses Serial {
+  claim if fails { identical(@track, old @track) }
+  claim if succeeds {
+    last poll returned counters
+      and old @track is some(earlier)
+      and @track is some(track)
+      and identical(track, earlier.followed_by(counters, @settings.jump_limit))
+      and result.counts == track.counts
+      and result.changes == track.changes
+      and result.is_clean == track.is_clean
+  }
+
+  claim if succeeds {
+    result.is_flux_jump()
+      == any axis: Axis { result.changes.along(axis).abs() > @settings.jump_limit }
+  }
+
+  earlier = @track else fail NotZeroed {}
+  track = earlier.followed_by(@fetch_counters(), @settings.jump_limit)
+  raw = to_moment(track.counts, @settings.scale)
+  @track = track
+  Reading {
+    counts: track.counts,
+    changes: track.changes,
+    jumps: track.jumps,
+    is_clean: track.is_clean,
+    raw,
+  }
+}
+
+// Whether a counter leapt by more than the limit between the last reading and this one.
+pub fn Reading.is_flux_jump(self) -> Bool { @jumps.x or @jumps.y or @jumps.z }
+
+// Returns the specimen's moment. A jump offsets every reading until the next zero, so this fails
+// for all of those, and not only for the one that was flagged.
+pub fn Reading.moment(self) -> MagneticMoment fails FluxJump {
+  claim succeeds == @is_clean
+
+  if not @is_clean { fail FluxJump {} }
+  @raw
+}
+
+fn to_moment(counts: PerAxis<Int>, scale: PerAxis<Scale>) -> MagneticMoment fails OutOfRange {
+  MagneticMoment(F64(counts.x) * scale.x, F64(counts.y) * scale.y, F64(counts.z) * scale.z)
+}
+
+// A number is used up even if its request fails, since that request's reply may still arrive.
+fn Magnetometer.fetch_counters(edit self) -> Counters fails LineError {
+  claim before poll(sequence, _) { sequence == old @next_sequence }
+  claim @next_sequence == old @next_sequence +% 1
+
+  sequence = @next_sequence
+  @next_sequence = sequence +% 1
+  poll(sequence, @settings.max_noise_bytes)
 }
 
 // Sends one request, and waits for its reply. A bad frame doesn't end the wait, since it may be

@@ -1,0 +1,89 @@
+// These see only what an importer does.
+
+import ../magnetometer {
+  Axis, Fault, FluxJump, MagneticMoment, Magnetometer, NotZeroed, OutOfRange, PerAxis, Scale,
+  Serial, Settings, SimulatedMagnetometer, simulated_scale,
+}
+
+with magnetometer
+
+fn zeroed(scale: PerAxis<Scale> = simulated_scale) -> Magnetometer {
+  var driver = Magnetometer(Settings { scale, jump_limit: 10_000 })
+  driver.zero()
+  driver
+}
+
+test "a specimen is measured across a wrap, which isn't a jump" {
+  var driver = zeroed()
+  specimen = MagneticMoment(3e-9, -2e-9, 1e-9)
+  Serial.insert(specimen)
+  reading = driver.read()
+  expect reading.counts == PerAxis { x: 3000, y: -2000, z: 1000 }
+  expect not reading.is_flux_jump()
+  expect reading.moment() == specimen
+}
+
+test "each axis has its own scale" {
+  scale = PerAxis<Scale> { x: 2e-12, y: -5e-12, z: 1e-13 }
+  var driver = zeroed(scale)
+  Serial.shift_flux(:x, 10)
+  Serial.shift_flux(:y, 20)
+  Serial.shift_flux(:z, -30)
+  expect driver.read().moment() == MagneticMoment(2e-11, -1e-10, -3e-12)
+}
+
+test "a strong specimen can be brought in by steps, over many wraps" {
+  var driver = zeroed()
+  specimen = MagneticMoment(1e-6, -5e-7, 0.0)
+  for step in 1..=100 {
+    Serial.insert(specimen * F64(step) / 100)
+    expect driver.read().is_clean
+  }
+
+  expect driver.read().moment() == specimen
+}
+
+test "a jump is flagged once, and there's no moment until the next zero" {
+  var driver = zeroed()
+  axis = each(Axis.all)
+  Serial.shift_flux(axis, each(10_001, -10_001, 32_768))
+  jumped = driver.read()
+  expect jumped.is_flux_jump()
+  expect Axis.all.filter(other => jumped.jumps.along(other)) == [axis]
+  expect jumped.moment() fails FluxJump {}
+
+  later = driver.read()
+  expect not later.is_flux_jump()
+  expect later.moment() fails FluxJump {}
+
+  driver.zero()
+  expect driver.read().moment() == MagneticMoment.zero()
+}
+
+test "a jump behind a garbled frame is flagged by the next good one" {
+  var driver = zeroed()
+  Serial.shift_flux(:z, 20_000)
+  Serial.spoil_reply(:garbled(8, 0x40))
+  expect driver.read() fails :bad_reply
+  expect driver.read().is_flux_jump()
+}
+
+test "nothing is read before a zero has succeeded" {
+  var driver = Magnetometer(Settings { scale: simulated_scale, jump_limit: 100 })
+  Serial.spoil_reply(:late)
+  expect driver.zero() fails :no_reply
+  expect driver.read() fails NotZeroed {}
+  expect Serial.write.calls.size == 1
+}
+
+test "a moment that's too large fails, and the driver carries on" {
+  var driver = zeroed(PerAxis<Scale>.same(1.0))
+  Serial.shift_flux(:x, 5)
+  expect driver.read() fails OutOfRange {}
+  Serial.shift_flux(:x, -1)
+  expect driver.read().moment() == MagneticMoment(4.0, 0.0, 0.0)
+}
+
+test "a scale has to be a number that a count can be seen in" {
+  expect Scale.of(each(0.0, 1e-16, F64.infinity(), 0.0 / 0.0)) is none
+}
