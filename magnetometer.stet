@@ -43,6 +43,7 @@ pub data Settings {
 // It's unique, since a copy would reuse sequence numbers and could take the original's replies.
 pub unique type Magnetometer {
   pub readonly settings: Settings,
+  pub readonly holder: MagneticMoment = MagneticMoment.zero(),
   next_sequence: u16 = 0,
   // This is none until the first zero.
   track: Track? = none,
@@ -57,8 +58,10 @@ pub type Reading {
   pub readonly jumps: PerAxis<Bool>,
   // Whether there has been no jump since the zero, in this reading or an earlier one.
   pub readonly is_clean: Bool,
-  // The counts as a moment, with any jumps still in it.
+  // The counts as a moment, with the holder and any jumps still in it.
   pub readonly raw: MagneticMoment,
+  // The holder's moment at the time of this reading.
+  pub readonly holder: MagneticMoment,
 }
 
 pub data NotZeroed {}
@@ -92,6 +95,7 @@ pub fn Magnetometer.new(settings: Settings) -> Magnetometer { Magnetometer { set
 // Takes the counters as they stand for a moment of zero, and forgets any earlier jump. Call it
 // with nothing in the chamber.
 pub fn Magnetometer.zero(edit self) fails LineError uses Serial {
+  claim identical(@holder, old @holder)
   claim if fails { identical(@track, old @track) }
   claim if succeeds {
     last poll returned counters and identical(@track, some(Track.zeroed_at(counters)))
@@ -103,6 +107,8 @@ pub fn Magnetometer.zero(edit self) fails LineError uses Serial {
 // Takes one reading. If it fails, it's safe to try again.
 pub fn Magnetometer.read(edit self) -> Reading fails NotZeroed | LineError | OutOfRange
     uses Serial {
+  claim identical(@holder, old @holder)
+  claim if succeeds { identical(result.holder, @holder) }
   claim if fails { identical(@track, old @track) }
   claim if succeeds {
     last poll returned counters
@@ -129,19 +135,41 @@ pub fn Magnetometer.read(edit self) -> Reading fails NotZeroed | LineError | Out
     jumps: track.jumps,
     is_clean: track.is_clean,
     raw,
+    holder: @holder,
   }
+}
+
+// Reads the empty holder, and subtracts its moment from later readings. If it fails, the holder's
+// earlier moment is kept.
+pub fn Magnetometer.measure_holder(edit self) fails NotZeroed | LineError | OutOfRange | FluxJump
+    uses Serial {
+  claim if fails { identical(@holder, old @holder) }
+  claim if succeeds {
+    last Magnetometer.read returned reading and reading.is_clean and identical(@holder, reading.raw)
+  }
+
+  reading = @read()
+  if not reading.is_clean { fail FluxJump {} }
+  @holder = reading.raw
+}
+
+// Uses a holder's moment from elsewhere, such as a mean of several readings. It's rounded, so that
+// subtracting it is exact.
+pub fn Magnetometer.set_holder(edit self, holder: MagneticMoment) fails OutOfRange {
+  @holder = holder.rounded()
 }
 
 // Whether a counter leapt by more than the limit between the last reading and this one.
 pub fn Reading.is_flux_jump(self) -> Bool { @jumps.x or @jumps.y or @jumps.z }
 
-// Returns the specimen's moment. A jump offsets every reading until the next zero, so this fails
-// for all of those, and not only for the one that was flagged.
+// Returns the specimen's moment, without the holder's. A jump offsets every reading until the next
+// zero, so this fails for all of those, and not only for the one that was flagged.
 pub fn Reading.moment(self) -> MagneticMoment fails FluxJump {
   claim succeeds == @is_clean
+  claim if succeeds { identical(result, @raw - @holder) }
 
   if not @is_clean { fail FluxJump {} }
-  @raw
+  @raw - @holder
 }
 
 fn to_moment(counts: PerAxis<Int>, scale: PerAxis<Scale>) -> MagneticMoment fails OutOfRange {

@@ -87,3 +87,54 @@ test "a moment that's too large fails, and the driver carries on" {
 test "a scale has to be a number that a count can be seen in" {
   expect Scale.of(each(0.0, 1e-16, F64.infinity(), 0.0 / 0.0)) is none
 }
+
+test "the measured holder is subtracted, and outlasts a zero" {
+  holder = MagneticMoment(4e-11, -1.2e-11, 7e-12)
+  specimen = MagneticMoment(3e-9, -2e-9, 1e-9)
+  var driver = zeroed()
+  Serial.insert(holder)
+  driver.measure_holder()
+  driver.measure_holder()
+  expect driver.holder == holder
+
+  Serial.empty()
+  driver.zero()
+  Serial.insert(holder + specimen)
+  reading = driver.read()
+  expect reading.moment() == specimen
+  expect reading.raw == holder + specimen
+}
+
+test "a jump or a bad frame never becomes the holder's moment" {
+  holder = MagneticMoment(4e-11, 0.0, 0.0)
+  var driver = zeroed()
+  driver.set_holder(holder)
+  Serial.spoil_reply(:garbled(4, 1))
+  expect driver.measure_holder() fails :bad_reply
+  Serial.shift_flux(:x, 20_000)
+  expect driver.measure_holder() fails FluxJump {}
+  expect driver.measure_holder() fails FluxJump {}
+  expect driver.holder == holder
+}
+
+test "a holder that's out of range is refused" {
+  var driver = zeroed()
+  expect driver.set_holder(MagneticMoment(3.0, 0.0, 0.0) * 2) fails OutOfRange {}
+  expect driver.set_holder(MagneticMoment.zero() / 0) fails OutOfRange {}
+  expect driver.holder == MagneticMoment.zero()
+}
+
+type Shift = Int where -10_000 <= it <= 10_000
+type Weight = Int where 1 <= it <= 1_000_000
+
+test "adding the holder back gives the raw moment, even for a mean" (
+  shift: Shift,
+  scale_weight: Weight,
+  holder_weight: Weight,
+) {
+  var driver = zeroed(PerAxis<Scale>.same(1e-8 / F64(scale_weight)))
+  driver.set_holder(MagneticMoment(1e-4, -1e-9, 1e-12) / F64(holder_weight))
+  for axis in Axis.all { Serial.shift_flux(axis, shift) }
+  reading = driver.read()
+  expect reading.moment() + driver.holder == reading.raw
+}
