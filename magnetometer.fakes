@@ -70,13 +70,11 @@ pub SimulatedMagnetometer is Serial {
     :sent
   }
 
-  // Like a real line, this delivers a few bytes at a time.
+  // This delivers one byte at a time, as a slow line would.
   fn read(edit self) -> Serial.read {
     if not @is_plugged_in { return :closed }
     if @outgoing.is_empty() { return :timed_out }
-    chunk = copy @outgoing.first_items(5)
-    @outgoing.remove_range(0, chunk.size)
-    :received(chunk)
+    :received([@outgoing.remove(0)])
   }
 }
 

@@ -96,3 +96,15 @@ test "the simulated instrument can be unplugged" with Serial = SimulatedMagnetom
   Serial.unplug()
   expect poll(0, 100) fails :disconnected
 }
+
+test "a late reply is passed over as the sequence number wraps"
+    with Serial = SimulatedMagnetometer() {
+  settings = Settings { scale: simulated_scale, jump_limit: 100 }
+  var driver = Magnetometer { settings, next_sequence: 65_534 }
+  driver.zero()
+  Serial.spoil_reply(:late)
+  expect driver.read() fails :no_reply
+  Serial.shift_flux(:x, 5)
+  expect driver.read().counts.x == 5
+  expect Serial.write.calls[2].args.bytes == protocol.request(0)
+}

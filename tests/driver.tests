@@ -138,3 +138,11 @@ test "adding the holder back gives the raw moment, even for a mean" (
   reading = driver.read()
   expect reading.moment() + driver.holder == reading.raw
 }
+
+test "a flood of noise fails one reading, and the next one is fresh" {
+  var driver = zeroed()
+  Serial.spoil_reply(:noise(List.filled(4097, u8(0))))
+  expect driver.read() fails :too_much_noise
+  Serial.shift_flux(:x, 5)
+  expect driver.read().counts.x == 5
+}
