@@ -117,6 +117,7 @@ pub fn Magnetometer.read(edit self) -> Reading fails NotZeroed | LineError | Out
       and identical(track, earlier.followed_by(counters, @settings.jump_limit))
       and result.counts == track.counts
       and result.changes == track.changes
+      and result.jumps == track.jumps
       and result.is_clean == track.is_clean
   }
 
