@@ -44,6 +44,7 @@ OpenLine is Serial {
   fn read(self) -> Serial.read {
     var bytes = List<u8>()
     match Net.read(@connection, edit bytes, 256) {
+      :ok(0) => panic("a read waits for at least one byte")
       :ok(_) => :received(bytes)
       :closed | :malformed => :closed
       :timed_out | :canceled => :canceled
