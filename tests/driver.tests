@@ -117,6 +117,28 @@ test "a jump or a bad frame never becomes the holder's moment" {
   expect driver.holder == holder
 }
 
+test "setting the holder replaces the one before" {
+  var driver = zeroed()
+  Serial.insert(MagneticMoment(4e-11, -1.2e-11, 7e-12))
+  driver.measure_holder()
+  for holder in [MagneticMoment(1e-11, 2e-11, 3e-11), MagneticMoment(0.0, -5e-12, 0.0)] {
+    driver.set_holder(holder)
+    expect driver.holder == holder
+  }
+
+  expect driver.read().moment() == MagneticMoment(4e-11, -7e-12, 7e-12)
+}
+
+test "setting the holder keeps the counts, and doesn't forget a jump" {
+  var driver = zeroed()
+  Serial.shift_flux(:x, 20_000)
+  expect driver.read().is_flux_jump()
+  driver.set_holder(MagneticMoment(4e-11, 0.0, 0.0))
+  reading = driver.read()
+  expect reading.counts == PerAxis { x: 20_000, y: 0, z: 0 }
+  expect reading.moment() fails FluxJump {}
+}
+
 test "a holder that's out of range is refused" {
   var driver = zeroed()
   expect driver.set_holder(MagneticMoment(3.0, 0.0, 0.0) * 2) fails OutOfRange {}

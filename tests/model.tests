@@ -12,7 +12,13 @@ with magnetometer
 const max_noise_bytes = 30
 
 type Shift = Int where -140_000 <= it <= 140_000
-type Step = shift(Axis, Shift) | read(Fault?) | zero(Fault?) | measure_holder(Fault?)
+
+type Step =
+  | shift(Axis, Shift)
+  | read(Fault?)
+  | zero(Fault?)
+  | measure_holder(Fault?)
+  | set_holder(Shift, Shift, Shift)
 
 // Each array has the x, y and z axes, in counts.
 data Model {
@@ -126,6 +132,10 @@ test "the driver agrees with the model" (limit: JumpLimit, steps: List<Step>) {
           driver.measure_holder()
           model.holder = model.counts
         }
+      }
+      :set_holder(x, y, z) => {
+        driver.set_holder(MagneticMoment(F64(x) * 1e-12, F64(y) * 1e-12, F64(z) * 1e-12))
+        model.holder = [x, y, z]
       }
       :read(fault) => {
         if line.arrange(fault) is some(error) {
