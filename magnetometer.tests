@@ -16,6 +16,14 @@ test "a reply may be split anywhere" {
   expect Serial.write.calls[0].args.bytes == protocol.request(7)
 }
 
+test "a write or a read that was cut short keeps what it did" {
+  reply = sample_reply(7)
+  Serial.write.answer_next(:cut_short(:sent))
+  Serial.read.answer_next(:cut_short(:received(copy reply[..5])))
+  Serial.read.answer_next(:cut_short(:received(copy reply[5..])))
+  expect poll(7, 0) == sample
+}
+
 test "a late reply to an earlier request is passed over" {
   script_line([sample_reply(6), sample_reply(7)])
   expect poll(7, 100) == sample
@@ -44,7 +52,7 @@ test "noise is put up with as far as the limit, and no further" {
 }
 
 test "a line that can't be written isn't read" {
-  Serial.write.answer_next(each(:closed, :malformed))
+  Serial.write.answer_next(each(:closed, :malformed, :cut_short(:closed)))
   expect poll(7, 100) fails :disconnected
   Serial.write.answer_next(:timed_out)
   expect poll(7, 100) fails :no_reply
@@ -55,7 +63,7 @@ test "a line that can't be written isn't read" {
 
 test "a read reports a closed line and a cancel" {
   script_line([])
-  Serial.read.answer_next(each(:closed, :malformed))
+  Serial.read.answer_next(each(:closed, :malformed, :cut_short(:closed)))
   expect poll(7, 100) fails :disconnected
 
   script_line([])
