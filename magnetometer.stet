@@ -194,14 +194,27 @@ fn Magnetometer.fetch_counters(edit self) -> Counters fails LineError {
 // noise or the remains of an earlier reply, with the right one still to come.
 fn poll(sequence: u16, max_noise_bytes: Size) -> Counters fails LineError {
   claim Serial.write.calls.size == 1
+  claim before Serial.write(frame) { protocol.is_request(frame, sequence) }
   claim if succeeds {
     last protocol.find_reply(_, asked) returned found and asked == sequence and found == result
+  }
+
+  // The counters are those of an intact reply that really arrived, and no such reply is missed.
+  claim if succeeds {
+    protocol.has_reply(arrived(Serial.read.calls), sequence, result)
+  } else {
+    protocol.has_no_reply(arrived(Serial.read.calls), sequence)
   }
 
   send(protocol.request(sequence))
 
   var pending = List<u8>(), noise_bytes = 0
   loop {
+    invariant 0 <= noise_bytes <= arrived(Serial.read.calls).size
+    invariant pending == arrived(Serial.read.calls)[noise_bytes..]
+    invariant noise_bytes == 0 or pending.size == 13
+    invariant protocol.has_no_reply(arrived(Serial.read.calls), sequence)
+
     bytes = receive()
       else fail if pending.is_empty() { LineError.no_reply } else { LineError.bad_reply }
     pending.extend(bytes)
@@ -231,5 +244,15 @@ fn receive() -> List<u8>? fails LineError {
     :timed_out => none
     :closed | :malformed | :cut_short(_) => fail LineError.disconnected
     :canceled => fail LineError.canceled
+  }
+}
+
+// All of the bytes that these reads delivered, in order.
+spec fn arrived(reads: [CallOf<Serial.read>]) -> [u8] {
+  latest = reads.last() else return []
+  earlier = arrived(reads[..reads.size - 1])
+  match latest.result {
+    some(:received(bytes) | :cut_short(:received(bytes))) => earlier + bytes
+    else => earlier
   }
 }

@@ -20,6 +20,8 @@ pub type Counters = PerAxis<u16>
 
 // Asks the instrument for its counters. It repeats the sequence number in its reply.
 pub fn request(sequence: u16) -> List<u8> {
+  claim is_request(result, sequence)
+
   var frame = List<u8>()
   frame.put_be16(request_header)
   frame.put_be16(sequence)
@@ -31,11 +33,9 @@ pub fn request(sequence: u16) -> List<u8> {
 // noise can look like a header, and a frame that has lost bytes runs into the next one.
 pub fn find_reply(received: [u8], sequence: u16) -> Counters? {
   claim if result is some(counters) {
-    any at in 0..received.size {
-      is_reply_at(received, at, sequence) and has_counters_at(received, at, counters)
-    }
+    has_reply(received, sequence, counters)
   } else {
-    every at in 0..received.size { not is_reply_at(received, at, sequence) }
+    has_no_reply(received, sequence)
   }
 
   for at in 0..received.size - reply_size + 1 {
@@ -52,6 +52,24 @@ fn word(frame: [u8], at: Size) -> u16 {
   require at + 2 <= frame.size
 
   (u16(frame[at]) << 8) | u16(frame[at + 1])
+}
+
+pub spec fn is_request(bytes: [u8], sequence: u16) -> Bool {
+  bytes.size == 8
+    and bytes.be16(0) == 0xa552
+    and bytes.be16(2) == sequence
+    and bytes.be32(4) == crc.crc32(0, bytes[..4])
+}
+
+// Whether an intact reply to this request, with these counters, is somewhere in the bytes.
+pub spec fn has_reply(bytes: [u8], sequence: u16, counters: Counters) -> Bool {
+  any at in 0..bytes.size {
+    is_reply_at(bytes, at, sequence) and has_counters_at(bytes, at, counters)
+  }
+}
+
+pub spec fn has_no_reply(bytes: [u8], sequence: u16) -> Bool {
+  every at in 0..bytes.size { not is_reply_at(bytes, at, sequence) }
 }
 
 spec fn is_reply_at(bytes: [u8], at: Int, sequence: u16) -> Bool {
