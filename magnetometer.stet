@@ -206,6 +206,28 @@ fn poll(sequence: u16, max_noise_bytes: Size) -> Counters fails LineError {
     protocol.has_no_reply(arrived(Serial.read.calls), sequence)
   }
 
+  // It only gives up for the reason that it reports, and noise can't keep it waiting.
+  claim if fails :no_reply {
+    (Serial.write returned :timed_out or last Serial.read returned :timed_out)
+      and arrived(Serial.read.calls).size == 0
+  }
+
+  claim if fails :bad_reply {
+    last Serial.read returned :timed_out and arrived(Serial.read.calls).size > 0
+  }
+
+  claim if fails :disconnected {
+    Serial.write returned :closed | :malformed | :cut_short(:closed)
+      or last Serial.read returned :closed | :malformed | :cut_short(:closed)
+  }
+
+  claim if fails :canceled {
+    Serial.write returned :canceled or last Serial.read returned :canceled
+  }
+
+  claim if fails :too_much_noise { arrived(Serial.read.calls).size >= max_noise_bytes + 14 }
+  claim before Serial.read() { arrived(Serial.read.calls).size < max_noise_bytes + 14 }
+
   send(protocol.request(sequence))
 
   var pending = List<u8>(), noise_bytes = 0
