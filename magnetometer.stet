@@ -48,6 +48,17 @@ pub unique type Magnetometer {
   // This is none until the first zero.
   track: Track? = none,
 }
+  // Whatever the call is and however it ends, each request takes the next sequence number.
+  claim every pub method {
+    poll.calls.size <= 1 and Serial.write.calls.size == poll.calls.size
+  }
+  claim every pub method {
+    before poll(sequence, _) { sequence == old @next_sequence }
+  }
+  claim every pub method {
+    @next_sequence == u16.wrap(old @next_sequence + poll.calls.size)
+  }
+  claim every pub method { identical(@settings, old @settings) }
 
 pub type Reading {
   // How far each counter has moved since the zero, without wrapping.
@@ -90,11 +101,17 @@ pub LineError is Shown {
   }
 }
 
-pub fn Magnetometer.new(settings: Settings) -> Magnetometer { Magnetometer { settings } }
+pub fn Magnetometer.new(settings: Settings) -> Magnetometer {
+  claim identical(result.settings, settings) and result.holder == MagneticMoment.zero()
+  claim result.track is none
+
+  Magnetometer { settings }
+}
 
 // Takes the counters as they stand for a moment of zero, and forgets any earlier jump. Call it
 // with nothing in the chamber.
 pub fn Magnetometer.zero(edit self) fails LineError uses Serial {
+  claim poll.calls.size == 1 and fails == (poll failed _)
   claim identical(@holder, old @holder)
   claim if fails { identical(@track, old @track) }
   claim if succeeds {
@@ -107,6 +124,9 @@ pub fn Magnetometer.zero(edit self) fails LineError uses Serial {
 // Takes one reading. If it fails, it's safe to try again.
 pub fn Magnetometer.read(edit self) -> Reading fails NotZeroed | LineError | OutOfRange
     uses Serial {
+  claim if old @track is none { fails NotZeroed and poll never called } else { poll called }
+  claim (fails NotZeroed) == (old @track is none)
+  claim (fails LineError) == (poll failed _)
   claim identical(@holder, old @holder)
   claim if succeeds { identical(result.holder, @holder) }
   claim if fails { identical(@track, old @track) }
@@ -145,6 +165,17 @@ pub fn Magnetometer.read(edit self) -> Reading fails NotZeroed | LineError | Out
 pub fn Magnetometer.measure_holder(edit self) fails NotZeroed | LineError | OutOfRange | FluxJump
     uses Serial {
   claim if fails { identical(@holder, old @holder) }
+  claim (fails FluxJump) == (last Magnetometer.read returned reading and not reading.is_clean)
+
+  // It counts as a reading, even if that shows a jump.
+  claim if succeeds or fails FluxJump(_) {
+    last poll returned counters
+      and old @track is some(earlier)
+      and identical(@track, some(earlier.followed_by(counters, @settings.jump_limit)))
+  } else {
+    Magnetometer.read failed _ and identical(@track, old @track)
+  }
+
   claim if succeeds {
     last Magnetometer.read returned reading and reading.is_clean and identical(@holder, reading.raw)
   }
@@ -182,7 +213,10 @@ fn to_moment(counts: PerAxis<Int>, scale: PerAxis<Scale>) -> MagneticMoment fail
 
 // A number is used up even if its request fails, since that request's reply may still arrive.
 fn Magnetometer.fetch_counters(edit self) -> Counters fails LineError {
-  claim before poll(sequence, _) { sequence == old @next_sequence }
+  claim before poll(sequence, max_noise_bytes) {
+    sequence == old @next_sequence and max_noise_bytes == (old @settings).max_noise_bytes
+  }
+
   claim @next_sequence == old @next_sequence +% 1
 
   sequence = @next_sequence
