@@ -146,6 +146,17 @@ pub fn Magnetometer.read(edit self) -> Reading fails NotZeroed | LineError | Out
       == any axis: Axis { result.changes.along(axis).abs() > @settings.jump_limit }
   }
 
+  // The raw moment is each axis's counts times its own scale, and it's only refused if too large.
+  claim if succeeds { is_scaled(result.raw, result.counts, @settings.scale) }
+  claim if fails OutOfRange(_) {
+    last poll returned counters
+      and old @track is some(earlier)
+      and not is_in_range(
+        earlier.followed_by(counters, @settings.jump_limit).counts,
+        @settings.scale,
+      )
+  }
+
   earlier = @track else fail NotZeroed {}
   track = earlier.followed_by(@fetch_counters(), @settings.jump_limit)
   raw = to_moment(track.counts, @settings.scale)
@@ -208,6 +219,9 @@ pub fn Reading.moment(self) -> MagneticMoment fails FluxJump {
 }
 
 fn to_moment(counts: PerAxis<Int>, scale: PerAxis<Scale>) -> MagneticMoment fails OutOfRange {
+  claim succeeds == is_in_range(counts, scale)
+  claim if succeeds { is_scaled(result, counts, scale) }
+
   MagneticMoment(F64(counts.x) * scale.x, F64(counts.y) * scale.y, F64(counts.z) * scale.z)
 }
 
@@ -301,6 +315,18 @@ fn receive() -> List<u8>? fails LineError {
     :closed | :malformed | :cut_short(_) => fail LineError.disconnected
     :canceled => fail LineError.canceled
   }
+}
+
+spec fn is_scaled(moment: MagneticMoment, counts: PerAxis<Int>, scale: PerAxis<Scale>) -> Bool {
+  moments.is_rounded(moment.along(:x), F64(counts.x) * scale.x)
+    and moments.is_rounded(moment.along(:y), F64(counts.y) * scale.y)
+    and moments.is_rounded(moment.along(:z), F64(counts.z) * scale.z)
+}
+
+spec fn is_in_range(counts: PerAxis<Int>, scale: PerAxis<Scale>) -> Bool {
+  (F64(counts.x) * scale.x).abs() <= 4.0
+    and (F64(counts.y) * scale.y).abs() <= 4.0
+    and (F64(counts.z) * scale.z).abs() <= 4.0
 }
 
 // All of the bytes that these reads delivered, in order.

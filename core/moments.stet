@@ -35,6 +35,11 @@ pub OutOfRange is Shown {
 // Takes components in A·m², and rounds each to the nearest 1e-15.
 pub fn MagneticMoment.new(x: F64, y: F64, z: F64) -> MagneticMoment fails OutOfRange {
   claim succeeds == (x.abs() <= 4.0 and y.abs() <= 4.0 and z.abs() <= 4.0)
+  claim if succeeds {
+    is_rounded(result.along(:x), x)
+      and is_rounded(result.along(:y), y)
+      and is_rounded(result.along(:z), z)
+  }
 
   from_femto(x * femto_per_unit, y * femto_per_unit, z * femto_per_unit)
 }
@@ -68,4 +73,10 @@ fn whole(femto: F64) -> F64 fails OutOfRange {
 
   // Adding zero turns -0 into 0, which an axis with a negative calibration would otherwise show.
   femto.round() + 0.0
+}
+
+// Whether a component in A·m² is within half an fA·m² of a value, give or take the value's own last
+// digits.
+pub spec fn is_rounded(component: F64, value: F64) -> Bool {
+  (component - value).abs() <= 5.001e-16 + 1e-15 * value.abs()
 }

@@ -7,6 +7,8 @@ import ../magnetometer {
 
 with magnetometer
 
+const uneven_scale = PerAxis<Scale> { x: 2e-12, y: -5e-12, z: 1e-13 }
+
 fn zeroed(scale: PerAxis<Scale> = simulated_scale) -> Magnetometer {
   var driver = Magnetometer(Settings { scale, jump_limit: 10_000 })
   driver.zero()
@@ -24,12 +26,21 @@ test "a specimen is measured across a wrap, which isn't a jump" {
 }
 
 test "each axis has its own scale" {
-  scale = PerAxis<Scale> { x: 2e-12, y: -5e-12, z: 1e-13 }
-  var driver = zeroed(scale)
+  var driver = zeroed(uneven_scale)
   Serial.shift_flux(:x, 10)
   Serial.shift_flux(:y, 20)
   Serial.shift_flux(:z, -30)
   expect driver.read().moment() == MagneticMoment(2e-11, -1e-10, -3e-12)
+}
+
+test "a driver and an instrument with the same calibration agree on a specimen"
+    with Serial = SimulatedMagnetometer(uneven_scale) {
+  var driver = zeroed(uneven_scale)
+  specimen = MagneticMoment(3e-9, -2e-9, 1e-10)
+  Serial.insert(specimen)
+  reading = driver.read()
+  expect reading.counts == PerAxis { x: 1500, y: 400, z: 1000 }
+  expect reading.raw == specimen
 }
 
 test "a strong specimen can be brought in by steps, over many wraps" {
