@@ -48,6 +48,8 @@ pub unique type Magnetometer {
   // This is none until the first zero.
   track: Track? = none,
 }
+  claim @holder.is_whole()
+
   // Whatever the call is and however it ends, each request takes the next sequence number.
   claim every pub method {
     poll.calls.size <= 1 and Serial.write.calls.size == poll.calls.size
@@ -74,6 +76,7 @@ pub type Reading {
   // The holder's moment at the time of this reading.
   pub readonly holder: MagneticMoment,
 }
+  claim @raw.is_whole() and @holder.is_whole()
 
 pub data NotZeroed {}
 
@@ -213,6 +216,7 @@ pub fn Reading.is_flux_jump(self) -> Bool { @jumps.x or @jumps.y or @jumps.z }
 pub fn Reading.moment(self) -> MagneticMoment fails FluxJump {
   claim succeeds == @is_clean
   claim if succeeds { identical(result, @raw - @holder) }
+  claim if succeeds { result + @holder == @raw } by { moments.holder_adds_back(@raw, @holder) }
 
   if not @is_clean { fail FluxJump {} }
   @raw - @holder

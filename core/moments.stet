@@ -35,6 +35,7 @@ pub OutOfRange is Shown {
 // Takes components in A·m², and rounds each to the nearest 1e-15.
 pub fn MagneticMoment.new(x: F64, y: F64, z: F64) -> MagneticMoment fails OutOfRange {
   claim succeeds == (x.abs() <= 4.0 and y.abs() <= 4.0 and z.abs() <= 4.0)
+  claim if succeeds { result.is_whole() }
   claim if succeeds {
     is_rounded(result.along(:x), x)
       and is_rounded(result.along(:y), y)
@@ -45,11 +46,22 @@ pub fn MagneticMoment.new(x: F64, y: F64, z: F64) -> MagneticMoment fails OutOfR
 }
 
 pub fn MagneticMoment.zero() -> MagneticMoment {
+  claim result.is_whole()
+  claim every axis: Axis { result.along(axis) == 0.0 }
+
   MagneticMoment { femto_x: 0.0, femto_y: 0.0, femto_z: 0.0 }
 }
 
 // Returns the nearest moment that `new` could have made.
 pub fn MagneticMoment.rounded(self) -> MagneticMoment fails OutOfRange {
+  claim succeeds == @is_in_range()
+  claim if succeeds { result.is_whole() }
+  claim if succeeds {
+    result.femto_x == @femto_x.round()
+      and result.femto_y == @femto_y.round()
+      and result.femto_z == @femto_z.round()
+  }
+
   from_femto(@femto_x, @femto_y, @femto_z)
 }
 
@@ -69,14 +81,56 @@ fn from_femto(x: F64, y: F64, z: F64) -> MagneticMoment fails OutOfRange {
 }
 
 fn whole(femto: F64) -> F64 fails OutOfRange {
+  claim succeeds == (femto.abs() <= 4e15)
+  claim if succeeds { is_whole_femto(result) and result == femto.round() }
+
   if femto.is_nan() or femto.abs() > max_component * femto_per_unit { fail OutOfRange {} }
 
-  // Adding zero turns -0 into 0, which an axis with a negative calibration would otherwise show.
-  femto.round() + 0.0
+  // Going through an Int turns -0 into 0, which an axis with a negative calibration would show.
+  F64(Int(femto.round()))
 }
 
 // Whether a component in A·m² is within half an fA·m² of a value, give or take the value's own last
 // digits.
 pub spec fn is_rounded(component: F64, value: F64) -> Bool {
   (component - value).abs() <= 5.001e-16 + 1e-15 * value.abs()
+}
+
+pub spec fn MagneticMoment.is_in_range(self) -> Bool {
+  @femto_x.abs() <= 4e15 and @femto_y.abs() <= 4e15 and @femto_z.abs() <= 4e15
+}
+
+// Whether each component is a whole number of fA·m², and in range.
+pub spec fn MagneticMoment.is_whole(self) -> Bool {
+  is_whole_femto(@femto_x) and is_whole_femto(@femto_y) and is_whole_femto(@femto_z)
+}
+
+spec fn is_whole_femto(femto: F64) -> Bool {
+  any n: WholeFemto { identical(femto, F64(n)) }
+}
+
+type WholeFemto = Int where -4_000_000_000_000_000 <= it <= 4_000_000_000_000_000
+
+pub proof fn holder_adds_back(moment: MagneticMoment, holder: MagneticMoment) {
+  require moment.is_whole(), holder.is_whole()
+
+  claim (moment - holder) + holder == moment
+
+  component_adds_back(moment.femto_x, holder.femto_x)
+  component_adds_back(moment.femto_y, holder.femto_y)
+  component_adds_back(moment.femto_z, holder.femto_z)
+}
+
+// Whole floats under 2^53 add and subtract as their integers do.
+proof fn component_adds_back(a: F64, b: F64) {
+  require is_whole_femto(a), is_whole_femto(b)
+
+  claim (a - b) + b == a
+
+  prove every i: WholeFemto {
+    every j: WholeFemto { (F64(i) - F64(j)) + F64(j) == F64(i) }
+  } by {
+    prove F64(i) - F64(j) == F64(i - j)
+    prove F64(i - j) + F64(j) == F64(i)
+  }
 }

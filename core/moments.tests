@@ -31,6 +31,10 @@ test "a mean can be rounded to a whole moment" {
   expect mean.rounded() == MagneticMoment(3.33e-13, 6.67e-13, 0.0)
 }
 
+test "rounding leaves a whole moment as it is" (femto: [Femto; 3]) {
+  expect from_whole(femto).rounded() == from_whole(femto)
+}
+
 test "the holder's moment can be subtracted and added back" (a: [Femto; 3], b: [Femto; 3]) {
   moment = from_whole(a)
   holder = from_whole(b)
