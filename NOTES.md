@@ -2,12 +2,13 @@
 
 ## Open questions about the spec
 - **Is a plain wrap a flux jump?** SPEC.md's first sentence flags a jump "whenever a reading's counter wraps past its range", but its rules flag one "exactly when that change exceeds the configured limit". They disagree when a counter steps from 65535 to 0. The driver follows the exact rule, so a small step across the end of the range is unwrapped and isn't flagged.
+- **Does the holder round trip have to be exact for a mean that the caller hasn't rounded?** It's exact for every subtraction that the driver makes. But a caller's own `*` or `/` can leave a fraction of 1e-15 A·m², and then their own `(m - h) + h` can differ from `m` in its last digits: by 4e-23 A·m² for `m = MagneticMoment(1e-12, 2e-12, 1e-9) / 3` and `h = MagneticMoment(1e-6, 1e-9, 4e-11)`. A Stet vector's operators are plain float arithmetic, and can't be made to round or refuse. Integer components would make it exact, but importers would lose `+`, `-`, `*` and `/`. I kept the vector that SPEC.md advises, and read its rule as being about the moments that the driver subtracts.
 
 ## What must always hold
 1. A counter that wraps never distorts my measurement: the change between two counts is the one whose absolute value is smallest, modulo the counter's range.
 2. A reading is flagged as a flux jump exactly when that change exceeds my limit, on any axis.
 3. A frame with a bad checksum never becomes a reading.
-4. Subtracting the holder's moment and adding it back gives me the original moment.
+4. Subtracting the holder's moment and adding it back gives me the original moment. That's exact for every reading, whatever holder I set, and for my own arithmetic on moments within ±4 A·m². If I've scaled one by `*` or `/` and not called `rounded()`, its last digits may differ (see above).
 5. I never get the reply to an earlier request in place of the one that I asked for.
 6. A reading that fails loses nothing: my zero, my holder and my running counts stay as they were.
 

@@ -121,6 +121,21 @@ pub proof fn holder_adds_back(moment: MagneticMoment, holder: MagneticMoment) {
   component_adds_back(moment.femto_z, holder.femto_z)
 }
 
+// A scaled moment, such as a mean, may hold a fraction of an fA·m² that a larger holder has no room
+// for. Only its last digits can be lost.
+pub proof fn holder_nearly_adds_back(moment: MagneticMoment, holder: MagneticMoment) {
+  require moment.is_in_range(), holder.is_in_range()
+
+  spec back = (moment - holder) + holder
+  claim is_nearly_back(back.femto_x, moment.femto_x, holder.femto_x)
+  claim is_nearly_back(back.femto_y, moment.femto_y, holder.femto_y)
+  claim is_nearly_back(back.femto_z, moment.femto_z, holder.femto_z)
+}
+
+spec fn is_nearly_back(back: F64, moment: F64, holder: F64) -> Bool {
+  (back - moment).abs() <= 1e-15 * (moment.abs() + holder.abs()) + 1e-30
+}
+
 // Whole floats under 2^53 add and subtract as their integers do.
 proof fn component_adds_back(a: F64, b: F64) {
   require is_whole_femto(a), is_whole_femto(b)

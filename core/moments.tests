@@ -66,3 +66,22 @@ test "that holds for moments of very different sizes, where plain floats fail" {
 
   expect plain_failures > 0
 }
+
+test "that holds for sums, differences and negations too" (a: [Femto; 3], b: [Femto; 3]) {
+  // Halves keep the results in range.
+  first = from_whole([a[0] / 2, a[1] / 2, a[2] / 2])
+  second = from_whole([b[0] / 2, b[1] / 2, b[2] / 2])
+  holder = from_whole(b)
+  for moment in [first + second, first - second, -first] {
+    expect (moment - holder) + holder == moment
+  }
+}
+
+test "a mean comes back exactly once it's rounded, and all but its last digits do before" {
+  mean = MagneticMoment(1e-12, 2e-12, 1e-9) / 3
+  holder = MagneticMoment(1e-6, 1e-9, 4e-11)
+  expect (mean.rounded() - holder) + holder == mean.rounded()
+
+  error = ((mean - holder) + holder) - mean
+  expect Axis.all.all(axis => error.along(axis).abs() <= 1e-21)
+}
