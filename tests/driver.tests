@@ -99,6 +99,13 @@ test "a scale has to be a number that a count can be seen in" {
   expect Scale.of(each(0.0, 1e-16, F64.infinity(), 0.0 / 0.0)) is none
 }
 
+test "one count is seen at the smallest scale" {
+  scale = each(1e-15, -1e-15)
+  var driver = zeroed(PerAxis<Scale>.same(scale))
+  Serial.shift_flux(:y, 1)
+  expect driver.read().moment() == MagneticMoment(0.0, scale, 0.0)
+}
+
 test "the measured holder is subtracted, and outlasts a zero" {
   holder = MagneticMoment(4e-11, -1.2e-11, 7e-12)
   specimen = MagneticMoment(3e-9, -2e-9, 1e-9)
