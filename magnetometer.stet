@@ -202,6 +202,7 @@ pub fn Magnetometer.measure_holder(edit self) fails NotZeroed | LineError | OutO
 // Uses a holder's moment from elsewhere, such as a mean of several readings. It's rounded, so that
 // subtracting it is exact.
 pub fn Magnetometer.set_holder(edit self, holder: MagneticMoment) fails OutOfRange {
+  claim succeeds == holder.is_in_range()
   claim if succeeds { identical(@holder, holder.rounded()) } else { identical(self, old self) }
   claim identical(self, Magnetometer { ..old self, holder: @holder })
 

@@ -111,11 +111,13 @@ spec fn is_whole_femto(femto: F64) -> Bool {
 
 type WholeFemto = Int where -4_000_000_000_000_000 <= it <= 4_000_000_000_000_000
 
+// Subtracting the holder's moment and adding it back gives exactly the original.
 pub proof fn holder_adds_back(moment: MagneticMoment, holder: MagneticMoment) {
   require moment.is_whole(), holder.is_whole()
 
   claim (moment - holder) + holder == moment
 
+  // The operators work on each axis by itself.
   component_adds_back(moment.femto_x, holder.femto_x)
   component_adds_back(moment.femto_y, holder.femto_y)
   component_adds_back(moment.femto_z, holder.femto_z)
@@ -145,6 +147,7 @@ proof fn component_adds_back(a: F64, b: F64) {
   prove every i: WholeFemto {
     every j: WholeFemto { (F64(i) - F64(j)) + F64(j) == F64(i) }
   } by {
+    // The difference is at most 8e15, so it isn't rounded, and nor is the sum that undoes it.
     prove F64(i) - F64(j) == F64(i - j)
     prove F64(i - j) + F64(j) == F64(i)
   }
