@@ -8,7 +8,7 @@
 1. A counter that wraps never distorts my measurement: the change between two counts is the one whose absolute value is smallest, modulo the counter's range.
 2. A reading is flagged as a flux jump exactly when that change exceeds my limit, on any axis.
 3. A frame with a bad checksum never becomes a reading.
-4. Subtracting the holder's moment and adding it back gives me the original moment. That's exact for every reading, whatever holder I set, and for my own arithmetic on moments within ±4 A·m². If I've scaled one by `*` or `/` and not called `rounded()`, its last digits may differ (see above).
+4. Subtracting the holder's moment and adding it back gives me the original moment. That's exact for every reading, whatever holder I set, and for my own arithmetic on moments within ±4 A·m². If I've scaled one by `*` or `/`, or added a bare number to it, and not called `rounded()`, its last digits may differ (see above).
 5. I never get the reply to an earlier request in place of the one that I asked for.
 6. A reading that fails loses nothing: my zero, my holder and my running counts stay as they were.
 
@@ -19,6 +19,7 @@
 - `measure_holder` counts as a reading, even when it then fails because of a jump.
 - The holder's moment is zero until it's measured or set, and zeroing keeps it. Zeroing happens in the driver, and resets nothing in the instrument.
 - A scale may be negative, but has to be at least 1e-15 A·m² in size. A reading whose raw moment is beyond ±4 A·m² fails with `OutOfRange`.
+- Stet lets a bare number be added to any vector. For a moment it counts in units of 1e-15 A·m², so add a `MagneticMoment` instead.
 - The driver never retries by itself. After a bad frame it goes on listening, so `:bad_reply` takes 2 seconds to arrive.
 - The wait for a reply also ends after `max_noise_bytes` of other bytes, which is 4096 unless it's set.
 - Sequence numbers start at 0 in each driver and repeat after 65,536 requests, so rule 5 doesn't cover a reply that's that late, or one meant for an earlier driver.
