@@ -1,9 +1,12 @@
 // A script that starts again makes a new driver, on a line that may still hold an earlier one's
 // replies.
 
-import ../magnetometer { MagneticMoment, Magnetometer, Serial, Settings, simulated_scale }
+import clock { FakeRandom }
+
+import ../magnetometer { Fault, MagneticMoment, Magnetometer, Serial, Settings, simulated_scale }
 
 with magnetometer
+with Random = FakeRandom()
 
 const settings = Settings { scale: simulated_scale, jump_limit: 10_000 }
 
@@ -18,4 +21,51 @@ test "a new driver doesn't take its zero from an earlier driver's late reply" {
   specimen = MagneticMoment(3e-9, -2e-9, 1e-9)
   Serial.insert(specimen)
   expect driver.read().moment() == specimen
+}
+
+// A stall leaves a reply waiting on the line, so several can pile up.
+type Trouble = stall | spoiled(Fault)
+type Step = restart | zero(Trouble?) | read(Trouble?)
+
+fn arrange(trouble: Trouble?) {
+  match trouble {
+    none => {}
+    some(:stall) => Serial.read.answer_next(:timed_out)
+    some(:spoiled(fault)) => Serial.spoil_reply(fault)
+  }
+}
+
+test "every zero and reading is fresh, whoever used the line before" (steps: List<Step>) {
+  var driver = Magnetometer(settings)
+  var zeroed_at: Int? = none
+
+  for flux, step in steps + [:zero(none), :read(none)] {
+    // The flux moves at each step, so no two replies show the same counters.
+    Serial.shift_flux(:x, 1)
+    match step {
+      :restart => {
+        driver = Magnetometer(settings)
+        zeroed_at = none
+      }
+      :zero(trouble) => {
+        arrange(trouble)
+        driver.zero() catch _ {
+          expect trouble is not none
+          continue
+        }
+
+        zeroed_at = flux
+      }
+      :read(trouble) => {
+        start = zeroed_at else continue
+        arrange(trouble)
+        reading = driver.read() catch _ {
+          expect trouble is not none
+          continue
+        }
+
+        expect reading.counts.x == flux - start
+      }
+    }
+  }
 }
