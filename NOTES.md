@@ -9,7 +9,7 @@
 2. A reading is flagged as a flux jump exactly when that change exceeds my limit, on any axis.
 3. A frame with a bad checksum never becomes a reading.
 4. Subtracting the holder's moment and adding it back gives me the original moment. That's exact for every reading, whatever holder I set, and for my own arithmetic on moments within ±4 A·m². If I've scaled one by `*` or `/`, or added a bare number to it, and not called `rounded()`, its last digits may differ (see above).
-5. I never get the reply to an earlier request in place of the one that I asked for.
+5. I never get the reply to an earlier request in place of the one that I asked for, even if an earlier driver sent it. That rests on 16-bit sequence numbers, so it fails by a chance of 1 in 65,536 for each reply left by an earlier driver, and for a reply that's exactly 65,536 requests late.
 6. A reading that fails loses nothing: my zero, my holder and my running counts stay as they were.
 
 ## Other rules
@@ -22,4 +22,3 @@
 - Stet lets a bare number be added to any vector. For a moment it counts in units of 1e-15 A·m², so add a `MagneticMoment` instead.
 - The driver never retries by itself. After a bad frame it goes on listening, so `:bad_reply` takes 2 seconds to arrive.
 - The wait for a reply also ends after `max_noise_bytes` of other bytes, which is 4096 unless it's set.
-- Sequence numbers start at 0 in each driver and repeat after 65,536 requests, so rule 5 doesn't cover a reply that's that late, or one meant for an earlier driver.

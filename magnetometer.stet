@@ -44,7 +44,7 @@ pub data Settings {
 pub unique type Magnetometer {
   pub readonly settings: Settings,
   pub readonly holder: MagneticMoment = MagneticMoment.zero(),
-  next_sequence: u16 = 0,
+  next_sequence: u16,
   // This is none until the first zero.
   track: Track? = none,
 }
@@ -104,11 +104,13 @@ pub LineError is Shown {
   }
 }
 
-pub fn Magnetometer.new(settings: Settings) -> Magnetometer {
+// The first sequence number is random, since the line may still hold a reply to an earlier driver,
+// even one in a program that has ended. From a fixed start, that would pass for this one's reply.
+pub fn Magnetometer.new(settings: Settings) -> Magnetometer uses Random {
   claim identical(result.settings, settings) and result.holder == MagneticMoment.zero()
   claim result.track is none
 
-  Magnetometer { settings }
+  Magnetometer { settings, next_sequence: u16(Random.below(65_536)) }
 }
 
 // Takes the counters as they stand for a moment of zero, and forgets any earlier jump. Call it

@@ -21,8 +21,19 @@ def reply(sequence, counters):
     return with_checksum(struct.pack(">5H", 0xA544, sequence, *counters))
 
 
+def good(sequence):
+    return reply(sequence, SPECIMEN)
+
+
+def after_most_noise(sequence):
+    return b"\xa5" * (4096 - 14) + reply((sequence - 1) % 65536, HOLDER) + good(sequence)
+
+
 def run(demo, last_answer):
-    """Answers the zero and the holder's reading, and then sends last_answer, or hangs up."""
+    """Answers the zero and the holder's reading, and then sends last_answer(sequence).
+
+    If last_answer is None, it hangs up instead.
+    """
     instrument, line = os.openpty()
     tty.setraw(line)
     child = subprocess.Popen(
@@ -38,12 +49,15 @@ def run(demo, last_answer):
     child.stdin.flush()
 
     with open(instrument, "rb") as requests:
-        for sequence, answer in enumerate([reply(0, EMPTY), reply(1, HOLDER), last_answer]):
+        (first,) = struct.unpack_from(">H", requests.peek(8), 2)
+        answers = [lambda n: reply(n, EMPTY), lambda n: reply(n, HOLDER), last_answer]
+        for step, answer in enumerate(answers):
+            sequence = (first + step) % 65536
             assert requests.read(8) == with_checksum(struct.pack(">2H", 0xA552, sequence))
             if answer is None:
                 requests.close()
             else:
-                os.write(instrument, answer)
+                os.write(instrument, answer(sequence))
         output, errors = child.communicate(timeout=60)
 
     return child.returncode, output, errors
@@ -58,14 +72,12 @@ with tempfile.TemporaryDirectory() as folder:
     demo = os.path.join(folder, "demo")
     subprocess.run(["stet", "build", "demo/main.stet", "-o", demo], check=True)
 
-    good = reply(2, SPECIMEN)
-    most_noise = b"\xa5" * (4096 - 14) + reply(1, HOLDER)
-    for answer in [good, most_noise + good]:
+    for answer in [good, after_most_noise]:
         code, output, errors = run(demo, answer)
         assert code == 0 and output.endswith("is (3e-9, -2e-9, 1e-9) A·m²\n"), (output, errors)
 
-    expect_failure(demo, reply(2, (30000, 0, 0)), "flux has jumped")
-    expect_failure(demo, good[:5] + b"\x00" + good[6:], "garbled")
-    expect_failure(demo, b"", "didn't reply")
-    expect_failure(demo, b"\x00" * 4200, "max_noise_bytes")
+    expect_failure(demo, lambda n: reply(n, (30000, 0, 0)), "flux has jumped")
+    expect_failure(demo, lambda n: good(n)[:5] + b"\x00" + good(n)[6:], "garbled")
+    expect_failure(demo, lambda _: b"", "didn't reply")
+    expect_failure(demo, lambda _: b"\x00" * 4200, "max_noise_bytes")
     expect_failure(demo, None, "closed or broken")

@@ -55,8 +55,7 @@ fn Model.specimen(self) -> MagneticMoment {
 // This follows the actual bytes, since a frame that loses its first byte is made whole again if
 // the frame before it happens to end in A5.
 data Line {
-  // The first zero uses sequence number 0.
-  sequence: Int = 1,
+  sequence: Int,
   flux: [Int; 3] = [65_535, 0, 65_000],
   unread: List<u8> = [],
   late: List<u8> = [],
@@ -98,10 +97,11 @@ fn Line.arrange(edit self, fault: Fault?) -> LineError? {
   }
 }
 
-test "the driver agrees with the model" (limit: JumpLimit, steps: List<Step>) {
+test "the driver agrees with the model" (limit: JumpLimit, first_sequence: u16, steps: List<Step>) {
+  Random.below.answer_next(Int(first_sequence))
   var driver = Magnetometer(Settings { scale: simulated_scale, jump_limit: limit, max_noise_bytes })
-  var model = Model { limit }, line = Line {}
   driver.zero()
+  var model = Model { limit }, line = Line { sequence: Int(first_sequence) + 1 }
 
   for step in steps + [:read(none)] {
     match step {

@@ -23,6 +23,14 @@ test "a new driver doesn't take its zero from an earlier driver's late reply" {
   expect driver.read().moment() == specimen
 }
 
+test "the first sequence number is drawn from all 65,536" {
+  Random.below.answer_next(0xfffe)
+  var driver = Magnetometer(settings)
+  driver.zero()
+  expect Random.below.calls[0].args.n == 65_536
+  expect Serial.write.calls[0].args.bytes.be16(2) == 0xfffe
+}
+
 // A stall leaves a reply waiting on the line, so several can pile up.
 type Trouble = stall | spoiled(Fault)
 type Step = restart | zero(Trouble?) | read(Trouble?)
