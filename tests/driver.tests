@@ -95,6 +95,37 @@ test "a moment that's too large fails, and the driver carries on" {
   expect driver.read().moment() == MagneticMoment(4.0, 0.0, 0.0)
 }
 
+test "the counts go on through a reading that's out of range" {
+  var driver = Magnetometer(Settings { scale: PerAxis<Scale>.same(1e-4), jump_limit: 30_000 })
+  driver.zero()
+  Serial.shift_flux(:x, 30_000)
+  expect driver.read().counts.x == 30_000
+
+  // Two steps together are nearly a whole turn, and would look like a small step back.
+  for _ in 0..2 {
+    Serial.shift_flux(:x, 30_000)
+    expect driver.read() fails OutOfRange {}
+  }
+
+  Serial.shift_flux(:x, -30_000)
+  expect driver.read() fails OutOfRange {}
+  Serial.shift_flux(:x, -30_000)
+  expect driver.read().moment() == MagneticMoment(3.0, 0.0, 0.0)
+}
+
+test "a jump in a reading that's out of range isn't forgotten" {
+  var driver = zeroed(PerAxis<Scale>.same(3e-4))
+  Serial.shift_flux(:x, 15_000)
+  if each(true, false) {
+    expect driver.read() fails OutOfRange {}
+  } else {
+    expect driver.measure_holder() fails OutOfRange {}
+  }
+
+  Serial.shift_flux(:x, -6000)
+  expect driver.read().moment() fails FluxJump {}
+}
+
 test "a scale has to be a number that a count can be seen in" {
   expect Scale.of(each(0.0, 1e-16, F64.infinity(), 0.0 / 0.0)) is none
 }
