@@ -62,6 +62,12 @@ pub unique type Magnetometer {
   }
   claim every pub method { identical(@settings, old @settings) }
 
+  // A good reply is never thrown away, even by a call that fails. The next change would be measured
+  // from older counters, and could miss a jump or a whole turn.
+  claim every pub method {
+    if last poll returned counters { @track is some(track) and track.counters == counters }
+  }
+
 pub type Reading {
   // How far each counter has moved since the zero, without wrapping.
   pub readonly counts: PerAxis<Int>,
