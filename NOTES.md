@@ -10,13 +10,13 @@
 3. A frame with a bad checksum never becomes a reading.
 4. Subtracting the holder's moment and adding it back gives me the original moment. That's exact for every reading, whatever holder I set, and for my own arithmetic on moments within ±4 A·m². If I've scaled one by `*` or `/`, or added a bare number to it, and not called `rounded()`, its last digits may differ (see above).
 5. I never get the reply to an earlier request in place of the one that I asked for, even if an earlier driver sent it. That rests on 16-bit sequence numbers, so it fails by a chance of 1 in 65,536 for each reply left by an earlier driver, and for a reply that's exactly 65,536 requests late.
-6. A reading that fails loses nothing: my zero, my holder and my running counts stay as they were.
+6. A reading that fails loses nothing: my zero and my holder stay as they were, and my running counts take in every good reply and nothing else.
 
 ## Other rules
 - A change of exactly half the range, 32,768 counts, is taken as downward. The limit is at most 32,767, so it's always a jump.
-- A change is measured from the last reading or zero that succeeded, and the limit doesn't grow when readings fail in between.
+- A change is measured from the last good reply, and the limit doesn't grow when the line fails in between.
 - A jump stays in the counts and the raw moment. Only the reading in which it happened is flagged.
-- `measure_holder` counts as a reading, even when it then fails because of a jump.
+- `measure_holder` counts as a reading, and so does a call that gets a good reply and then fails with `FluxJump` or `OutOfRange`. A jump in it makes later readings unclean, but isn't flagged in them.
 - The holder's moment is zero until it's measured or set, and zeroing keeps it. Zeroing happens in the driver, and resets nothing in the instrument.
 - A scale may be negative, but has to be at least 1e-15 A·m² in size. A reading whose raw moment is beyond ±4 A·m² fails with `OutOfRange`.
 - Stet lets a bare number be added to any vector. For a moment it counts in units of 1e-15 A·m², so add a `MagneticMoment` instead.

@@ -132,7 +132,8 @@ pub fn Magnetometer.zero(edit self) fails LineError uses Serial {
   @track = Track.zeroed_at(@fetch_counters())
 }
 
-// Takes one reading. If it fails, it's safe to try again.
+// Takes one reading. If it fails, it's safe to try again. One that's out of range still counts, so
+// the driver keeps up with the counters and remembers any jump.
 pub fn Magnetometer.read(edit self) -> Reading fails NotZeroed | LineError | OutOfRange
     uses Serial {
   claim if old @track is none { fails NotZeroed and poll never called } else { poll called }
@@ -140,12 +141,16 @@ pub fn Magnetometer.read(edit self) -> Reading fails NotZeroed | LineError | Out
   claim (fails LineError) == (poll failed _)
   claim identical(@holder, old @holder)
   claim if succeeds { identical(result.holder, @holder) }
-  claim if fails { identical(@track, old @track) }
-  claim if succeeds {
+  claim if succeeds or fails OutOfRange(_) {
     last poll returned counters
       and old @track is some(earlier)
-      and @track is some(track)
-      and identical(track, earlier.followed_by(counters, @settings.jump_limit))
+      and identical(@track, some(earlier.followed_by(counters, @settings.jump_limit)))
+  } else {
+    identical(@track, old @track)
+  }
+
+  claim if succeeds {
+    @track is some(track)
       and result.counts == track.counts
       and result.changes == track.changes
       and result.jumps == track.jumps
@@ -160,18 +165,13 @@ pub fn Magnetometer.read(edit self) -> Reading fails NotZeroed | LineError | Out
   // The raw moment is each axis's counts times its own scale, and it's only refused if too large.
   claim if succeeds { is_scaled(result.raw, result.counts, @settings.scale) }
   claim if fails OutOfRange(_) {
-    last poll returned counters
-      and old @track is some(earlier)
-      and not is_in_range(
-        earlier.followed_by(counters, @settings.jump_limit).counts,
-        @settings.scale,
-      )
+    @track is some(track) and not is_in_range(track.counts, @settings.scale)
   }
 
   earlier = @track else fail NotZeroed {}
   track = earlier.followed_by(@fetch_counters(), @settings.jump_limit)
-  raw = to_moment(track.counts, @settings.scale)
   @track = track
+  raw = to_moment(track.counts, @settings.scale)
   Reading {
     counts: track.counts,
     changes: track.changes,
@@ -189,8 +189,8 @@ pub fn Magnetometer.measure_holder(edit self) fails NotZeroed | LineError | OutO
   claim if fails { identical(@holder, old @holder) }
   claim (fails FluxJump) == (last Magnetometer.read returned reading and not reading.is_clean)
 
-  // It counts as a reading, even if that shows a jump.
-  claim if succeeds or fails FluxJump(_) {
+  // It counts as a reading, even if that shows a jump or is out of range.
+  claim if succeeds or fails FluxJump(_) or fails OutOfRange(_) {
     last poll returned counters
       and old @track is some(earlier)
       and identical(@track, some(earlier.followed_by(counters, @settings.jump_limit)))
