@@ -217,3 +217,13 @@ test "a flood of noise fails one reading, and the next one is fresh" {
   Serial.shift_flux(:x, 5)
   expect driver.read().counts.x == 5
 }
+
+test "one stray byte or late reply doesn't spoil the readings after it, whatever the noise limit" {
+  max_noise_bytes = each(0..=15)
+  var driver = Magnetometer(Settings { scale: simulated_scale, jump_limit: 100, max_noise_bytes })
+  driver.zero()
+  Serial.spoil_reply(each(Fault.late, Fault.noise([0])))
+  _ = driver.read() catch _ {}
+  Serial.shift_flux(:x, 5)
+  expect driver.read().counts.x == 5
+}
