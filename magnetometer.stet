@@ -246,6 +246,10 @@ fn Magnetometer.fetch_counters(edit self) -> Counters fails LineError {
 
   claim @next_sequence == old @next_sequence +% 1
 
+  // Each request puts a reply on the line. Giving up has to take at least one more than that off
+  // it, or trying again might never catch up.
+  claim if fails :too_much_noise { arrived(Serial.read.calls).size >= 2 * 14 }
+
   sequence = @next_sequence
   @next_sequence = sequence +% 1
   poll(sequence, @settings.max_noise_bytes)
