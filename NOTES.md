@@ -21,4 +21,4 @@
 - A scale may be negative, but has to be at least 1e-15 A·m² in size. A reading whose raw moment is beyond ±4 A·m² fails with `OutOfRange`.
 - Stet lets a bare number be added to any vector. For a moment it counts in units of 1e-15 A·m², so add a `MagneticMoment` instead.
 - The driver never retries by itself. After a bad frame it goes on listening, so `:bad_reply` takes 2 seconds to arrive.
-- The wait for a reply also ends after `max_noise_bytes` of other bytes, which is 4096 unless it's set.
+- The wait for a reply also ends after `max_noise_bytes` of other bytes, which is 4096 unless it's set. A limit under 14 counts as 14, so that there's room for one late reply.

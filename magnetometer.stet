@@ -36,7 +36,8 @@ pub data Settings {
   scale: PerAxis<Scale>,
   jump_limit: JumpLimit,
   // How many stray bytes to put up with in the wait for one reply. A line that never goes quiet
-  // would otherwise keep the driver waiting forever.
+  // would otherwise keep the driver waiting forever. Anything under 14 counts as 14, which leaves
+  // room for one late reply.
   max_noise_bytes: Size = 4096,
 }
 
@@ -241,7 +242,7 @@ fn to_moment(counts: PerAxis<Int>, scale: PerAxis<Scale>) -> MagneticMoment fail
 // A number is used up even if its request fails, since that request's reply may still arrive.
 fn Magnetometer.fetch_counters(edit self) -> Counters fails LineError {
   claim before poll(sequence, max_noise_bytes) {
-    sequence == old @next_sequence and max_noise_bytes == (old @settings).max_noise_bytes
+    sequence == old @next_sequence and max_noise_bytes == max((old @settings).max_noise_bytes, 14)
   }
 
   claim @next_sequence == old @next_sequence +% 1
@@ -252,7 +253,7 @@ fn Magnetometer.fetch_counters(edit self) -> Counters fails LineError {
 
   sequence = @next_sequence
   @next_sequence = sequence +% 1
-  poll(sequence, @settings.max_noise_bytes)
+  poll(sequence, max(@settings.max_noise_bytes, protocol.reply_size))
 }
 
 // Sends one request, and waits for its reply. A bad frame doesn't end the wait, since it may be
