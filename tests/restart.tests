@@ -6,11 +6,12 @@ import clock { FakeRandom }
 import ../magnetometer { Fault, MagneticMoment, Magnetometer, Serial, Settings, simulated_scale }
 
 with magnetometer
-with Random = FakeRandom()
 
-const settings = Settings { scale: simulated_scale, jump_limit: 10_000 }
+// The noise limit is out of reach, so leftovers never fail a call. model.tests covers that limit.
+const settings = Settings { scale: simulated_scale, jump_limit: 10_000, max_noise_bytes: 1 << 40 }
 
-test "a new driver doesn't take its zero from an earlier driver's late reply" {
+test "a new driver doesn't take its zero from an earlier driver's late reply"
+    with Random = FakeRandom() {
   var earlier = Magnetometer(settings)
   Serial.spoil_reply(:late)
   expect earlier.zero() fails :no_reply
@@ -43,8 +44,15 @@ fn arrange(trouble: Trouble?) {
   }
 }
 
+// A step sends at most one request, so a driver that draws its step's number never meets an earlier
+// one's. That leaves out only the 1 in 65,536 chance that the protocol can't detect.
+fn start_driver(step_number: Int) -> Magnetometer {
+  Random.below.answer_next(step_number)
+  Magnetometer(settings)
+}
+
 test "every zero and reading is fresh, whoever used the line before" (steps: List<Step>) {
-  var driver = Magnetometer(settings)
+  var driver = start_driver(0)
   var zeroed_at: Int? = none
 
   for flux, step in steps + [:zero(none), :read(none)] {
@@ -52,7 +60,7 @@ test "every zero and reading is fresh, whoever used the line before" (steps: Lis
     Serial.shift_flux(:x, 1)
     match step {
       :restart => {
-        driver = Magnetometer(settings)
+        driver = start_driver(flux)
         zeroed_at = none
       }
       :zero(trouble) => {
