@@ -1,27 +1,42 @@
 # Notes
 
 ## Open questions about the spec
-- **Is a plain wrap a flux jump?** SPEC.md's first sentence flags a jump "whenever a reading's counter wraps past its range", but its rules flag one "exactly when that change exceeds the configured limit". They disagree when a counter steps from 65535 to 0. The driver follows the exact rule, so a small step across the end of the range is unwrapped and isn't flagged.
-- **Does the holder round trip have to be exact for a mean that the caller hasn't rounded?** It's exact for every subtraction that the driver makes. But a caller's own `*` or `/` can leave a fraction of 1e-15 A·m², and then their own `(m - h) + h` can differ from `m` in its last digits: by 4e-23 A·m² for `m = MagneticMoment(1e-12, 2e-12, 1e-9) / 3` and `h = MagneticMoment(1e-6, 1e-9, 4e-11)`. A Stet vector's operators are plain float arithmetic, and can't be made to round or refuse. Integer components would make it exact, but importers would lose `+`, `-`, `*` and `/`. I kept the vector that SPEC.md advises, and read its rule as being about the moments that the driver subtracts.
-- **Is a 1 in 65,536 chance of a stale zero acceptable?** That's what is left of rule 5 when a driver starts on a line that holds an earlier one's reply. It also costs importers a `may use Random` grant. A wider sequence number would shrink the chance, but changes the instrument's protocol.
-- **Should a call have an overall time limit?** It only gives up after 2 seconds of silence, or after `max_noise_bytes`. With one stray byte every 1.9 seconds, that takes 2 hours 10 minutes. A limit in the driver would need another grant, so it's left to the caller's `tasks.within`.
-- **Should a reading after a failed one be trusted?** With a limit of 30,000, two legal steps of 30,000 with a lost reply between them read as a clean -5,536. That follows SPEC.md's rule, and README.md says to repeat a failed reading before moving on. The driver could refuse moments once enough readings have been missed to hide a turn, but then plain retries would sometimes need a new zero.
-- **Should `moment - 1e-10` be possible?** Stet lets a bare number be added to any vector. For a moment it counts in units of 1e-15 A·m², so this silently takes off 1e-25 A·m². Only giving up the vector's operators would refuse it.
+None.
 
 ## What must always hold
 1. A counter that wraps never distorts my measurement: the change between two counts is the one whose absolute value is smallest, modulo the counter's range.
 2. A reading is flagged as a flux jump exactly when that change exceeds my limit, on any axis.
 3. A frame with a bad checksum never becomes a reading.
-4. Subtracting the holder's moment and adding it back gives me the original moment. That's exact for every reading, whatever holder I set, and for my own arithmetic on moments within ±4 A·m². If I've scaled one by `*` or `/`, or added a bare number to it, and not called `rounded()`, its last digits may differ (see above).
+4. Subtracting the holder's moment and adding it back gives me the original moment. That's exact for every reading, whatever holder I set, and for my own arithmetic on moments within ±4 A·m². If I've scaled one by `*` or `/`, or added a bare number to it, and not called `rounded()`, its last digits may differ: by 4e-23 A·m² for `MagneticMoment(1e-12, 2e-12, 1e-9) / 3` and a holder of (1e-6, 1e-9, 4e-11).
 5. I never get the reply to an earlier request in place of the one that I asked for, even if an earlier driver sent it. That rests on 16-bit sequence numbers, so it fails by a chance of 1 in 65,536 for each reply left by an earlier driver, and for a reply that's exactly 65,536 requests late.
 6. A reading that fails loses nothing: my zero and my holder stay as they were, and my running counts take in every good reply and nothing else.
+7. Steady drift never changes my answer. Adding the same counts from each step of a run to the next leaves the moment, positions and scatter exactly as they were, whenever both runs succeed. That's for the counts that the driver sees, so a step that's large enough to hide a turn of the counter is outside it (see below).
+8. A run with a flux jump or too much drift never gives a moment, and never becomes my holder.
+9. Adding the holder back to a run's moment gives exactly its raw mean.
 
 ## Other rules
+- A plain wrap isn't a flux jump. A small step across the end of the range is unwrapped, and isn't flagged.
 - A change of exactly half the range, 32,768 counts, is taken as downward. The limit is at most 32,767, so it's always a jump.
-- A change is measured from the last good reply, and the limit doesn't grow when the line fails in between.
+- A change is measured from the last good reply, and the limit doesn't grow when the line fails in between. A movement within the limit of a whole turn looks small, so with a limit of 30,000, two steps of 30,000 with a lost reply between them read as a clean -5,536.
 - A jump stays in the counts and the raw moment. Only the reading in which it happened is flagged.
 - `measure_holder` counts as a reading, and so does a call that gets a good reply and then fails with `FluxJump` or `OutOfRange`. A jump in it makes later readings unclean, but isn't flagged in them.
 - The holder's moment is zero until it's measured or set, and zeroing keeps it. Zeroing happens in the driver, and resets nothing in the instrument.
 - A scale may be negative, but has to be at least 1e-15 A·m² in size. A reading whose raw moment is beyond ±4 A·m² fails with `OutOfRange`.
-- The driver never retries by itself. After a bad frame it goes on listening, so `:bad_reply` takes 2 seconds to arrive.
+- A single call never retries. After a bad frame the driver goes on listening, so `:bad_reply` takes 2 seconds to arrive.
 - The wait for a reply also ends after `max_noise_bytes` of other bytes, which is 4096 unless it's set. A limit under 14 counts as 14, so that there's room for one late reply.
+- A call has no overall time limit, which is left to the caller's `tasks.within`. One stray byte every 1.9 seconds holds a request for 2 hours 10 minutes, and a run may make `retries` + 1 requests at each step.
+- A bare number that's added to a moment counts in units of 1e-15 A·m², so `moment - 1e-10` silently takes off 1e-25 A·m².
+
+### Runs
+- A run asks the script to load six steps, once each and in order, and reads after each: empty, turned by 0°, 90°, 180° and 270°, and empty. A turn of 90° shows (x, y, z) as (-y, x, z). Step 0 is an ordinary zero, and the others are ordinary readings.
+- The counts at step 5 are the drift. Step k loses k fifths of it, keeping fractions, and is then scaled, rounded to 1e-15 A·m² and turned back. The raw mean of the four is rounded with halves away from zero.
+- The moment and the positions are less the holder, and the scatter is measured from that moment. As with a single reading, taking the holder off never fails, even if it leaves more than 4 A·m².
+- A holder run takes no holder off, and makes its raw mean the driver's holder.
+- After no reply, a bad reply or too much noise, a run asks again without loading again, up to `retries` times for each step, which is 2 unless given. Any other error ends it at once. A failure to load is never retried, whatever its type.
+- A deadline that ends a wait looks like silence, so the run fails with `:canceled` at its next request, or with that wait's own error if it has no retries left.
+- Drift over the limit on any axis fails a run, and drift of exactly the limit doesn't. If several things are wrong, the first of these is reported: out of range as read, a flux jump, too much drift, out of range as corrected.
+- A failed run leaves the holder as it was. Its zero and its good replies still count.
+
+### Direction
+- Declination goes from +x towards +y, and is at least 0 and under 360. One that would round to 360 is 0, and so is a vertical moment's. Inclination is from -90 to 90, positive towards +z.
+- A zero moment has no direction, and nor has one with an infinite or NaN component, which only my own `*` or `/` can make.
