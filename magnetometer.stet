@@ -15,6 +15,7 @@ pub type PerAxis<T: Plain> = axes.PerAxis<T>
 pub type Change = counter.Change
 pub type JumpLimit = counter.JumpLimit
 pub type MagneticMoment = moments.MagneticMoment
+pub type Direction = moments.Direction
 pub type OutOfRange = moments.OutOfRange
 
 // The serial line to one instrument. The program opens the device and provides this port. Its

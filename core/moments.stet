@@ -24,6 +24,14 @@ pub MagneticMoment is Shown {
   fn text(self) -> Text { "({@along(:x)}, {@along(:y)}, {@along(:z)}) A·m²" }
 }
 
+// Which way a moment points, in degrees.
+pub data Direction {
+  // From +x towards +y. It's at least 0 and under 360.
+  declination: F64,
+  // From -90 to 90, and positive towards +z.
+  inclination: F64,
+}
+
 pub data OutOfRange {}
 
 pub OutOfRange is Shown {
@@ -75,6 +83,34 @@ pub fn MagneticMoment.along(self, axis: Axis) -> F64 {
 
   femto / femto_per_unit
 }
+
+// Returns the moment's length in A·m².
+pub fn MagneticMoment.intensity(self) -> F64 {
+  @femto_x.hypot(@femto_y).hypot(@femto_z) / femto_per_unit
+}
+
+// Returns none for a zero moment, and for one that `*` or `/` has made infinite or NaN.
+pub fn MagneticMoment.direction(self) -> Direction? {
+  claim (result is none) == (self == MagneticMoment.zero() or not @is_finite())
+
+  // The prover can't follow atan2.
+  tested claim if result is some(direction) { 0.0 <= direction.declination < 360.0 }
+  tested claim if result is some(direction) { -90.0 <= direction.inclination <= 90.0 }
+
+  if self == MagneticMoment.zero() or not @is_finite() { return none }
+
+  // Negating a moment leaves -0 in it, which atan2 would take for a half turn.
+  is_vertical = @femto_x == 0.0 and @femto_y == 0.0
+  declination = if is_vertical { 0.0 } else { degrees(@femto_y, @femto_x).floor_mod(360.0) }
+  Direction { declination, inclination: degrees(@femto_z, @femto_x.hypot(@femto_y)) }
+}
+
+fn MagneticMoment.is_finite(self) -> Bool {
+  @femto_x.is_finite() and @femto_y.is_finite() and @femto_z.is_finite()
+}
+
+// Returns the angle of a slope. Adding 0 turns -0 into 0.
+fn degrees(rise: F64, run: F64) -> F64 { rise.atan2(run).to_degrees() + 0.0 }
 
 fn from_femto(x: F64, y: F64, z: F64) -> MagneticMoment fails OutOfRange {
   MagneticMoment { femto_x: whole(x), femto_y: whole(y), femto_z: whole(z) }

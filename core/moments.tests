@@ -85,3 +85,61 @@ test "a mean comes back exactly once it's rounded, and all but its last digits d
   error = ((mean - holder) + holder) - mean
   expect Axis.all.all(axis => error.along(axis).abs() <= 1e-21)
 }
+
+fn direction_of(moment: MagneticMoment) -> Direction {
+  moment.direction() else panic("the moment isn't zero")
+}
+
+test "a moment gives its intensity and direction" {
+  moment = MagneticMoment(3e-12, -4e-12, 5e-12)
+  expect moment.intensity().is_near(7.07107e-12, 5e-18)
+  expect direction_of(moment).declination.is_near(306.870, 5e-4)
+  expect direction_of(moment).inclination.is_near(45.0, 1e-12)
+
+  downward = MagneticMoment(-1e-12, 0.0, -1e-12)
+  expect downward.direction() == Direction { declination: 180.0, inclination: -45.0 }
+}
+
+test "a vertical moment has declination 0, whatever the signs of its zeros" {
+  up = MagneticMoment(0.0, 0.0, 2e-12)
+  expect up.direction() == Direction { declination: 0.0, inclination: 90.0 }
+  expect (-up).direction() == Direction { declination: 0.0, inclination: -90.0 }
+}
+
+test "an angle is never -0" {
+  direction = direction_of(-MagneticMoment(-1e-12, 0.0, 0.0))
+  expect "{direction.declination} {direction.inclination}" == "0 0"
+}
+
+test "a zero moment has no direction, and nor has one that isn't finite" {
+  zero = each(MagneticMoment.zero(), -MagneticMoment.zero())
+  expect zero.intensity() == 0.0
+  expect zero.direction() is none
+  expect (zero / 0).direction() is none
+  expect (MagneticMoment(1.0, 2.0, 3.0) / 0).direction() is none
+}
+
+test "a declination that would round to 360 is 0" {
+  expect direction_of(MagneticMoment(4.0, -1e-15, 0.0)).declination == 0.0
+}
+
+test "a mean that's under 1e-15 still has a direction" {
+  mean = MagneticMoment(0.0, 1e-15, 0.0) / 4
+  expect mean.intensity() == 2.5e-16
+  expect mean.direction() == Direction { declination: 90.0, inclination: 0.0 }
+}
+
+test "the intensity and direction lead back to the moment" (femto: [Femto; 3]) {
+  moment = from_whole(femto)
+  if femto == [0, 0, 0] { return }
+
+  Direction { declination, inclination } = direction_of(moment)
+  expect 0.0 <= declination < 360.0 and -90.0 <= inclination <= 90.0
+
+  length = moment.intensity()
+  horizontal = length * inclination.to_radians().cos()
+  tolerance = 1e-14 * length
+  expect moment.along(:x).is_near(horizontal * declination.to_radians().cos(), tolerance)
+  expect moment.along(:y).is_near(horizontal * declination.to_radians().sin(), tolerance)
+  expect moment.along(:z).is_near(length * inclination.to_radians().sin(), tolerance)
+}
