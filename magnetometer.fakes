@@ -26,8 +26,9 @@ pub type BitMask = u8 where it != 0
 
 pub shared type SimulatedMagnetometer {
   scale: PerAxis<Scale>,
-  // What's in the chamber.
+  // What's in the chamber, and how it's turned.
   load: MagneticMoment = MagneticMoment.zero(),
+  turn: Turn = :by_0,
   // Where the counters stand with nothing in the chamber. The default is at or near the ends of
   // their range, so that most tests see them wrap.
   baseline: PerAxis<u16> = PerAxis { x: 65_535, y: 0, z: 65_000 },
@@ -42,7 +43,10 @@ pub fn SimulatedMagnetometer.new(scale: PerAxis<Scale> = simulated_scale) -> Sim
 }
 
 // Replaces what's in the chamber. For a specimen on its holder, pass the sum of their moments.
-pub fn SimulatedMagnetometer.insert(edit self, moment: MagneticMoment) { @load = moment }
+pub fn SimulatedMagnetometer.insert(edit self, moment: MagneticMoment, turn: Turn = :by_0) {
+  @load = moment
+  @turn = turn
+}
 
 pub fn SimulatedMagnetometer.empty(edit self) { @load = MagneticMoment.zero() }
 
@@ -96,9 +100,15 @@ fn SimulatedMagnetometer.answer(edit self, sequence: u16) {
 }
 
 fn SimulatedMagnetometer.shown(self, axis: Axis) -> u16 {
-  counts = (@load.along(axis) / @scale.along(axis)).round().to_int()
+  counts = (@turned_load().along(axis) / @scale.along(axis)).round().to_int()
     else panic("the moment is too large to simulate")
   @baseline.along(axis) +% u16.wrap(counts)
+}
+
+fn SimulatedMagnetometer.turned_load(self) -> PerAxis<F64> {
+  var seen = PerAxis { x: @load.along(:x), y: @load.along(:y), z: @load.along(:z) }
+  for _ in 0..Int(@turn) { seen = PerAxis { x: -seen.y, y: seen.x, z: seen.z } }
+  seen
 }
 
 fn requested_sequence(frame: [u8]) -> u16? {

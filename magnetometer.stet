@@ -11,6 +11,7 @@ import ./core/protocol { Counters }
 import ./core/tracking { Track }
 
 pub type Axis = axes.Axis
+pub type Turn = axes.Turn
 pub type PerAxis<T: Plain> = axes.PerAxis<T>
 pub type Change = counter.Change
 pub type JumpLimit = counter.JumpLimit

@@ -2,6 +2,9 @@
 
 pub type Axis = x | y | z
 
+// How far a specimen is turned about z. A turn of 90° shows the instrument (x, y, z) as (-y, x, z).
+pub type Turn = by_0 | by_90 | by_180 | by_270
+
 // One value for each axis.
 pub data PerAxis<T: Plain> { x: T, y: T, z: T }
 

@@ -61,6 +61,26 @@ test "a load replaces the one before, and is rounded to the nearest count" {
   expect shown_counters() == [2, 65_533, 65_002]
 }
 
+test "a load can be held at each turn, and the next one isn't turned unless it says so" {
+  moment = MagneticMoment(3e-11, 2e-11, 1e-11)
+  Serial.insert(moment, :by_0)
+  expect shown_counters() == [29, 20, 65_010]
+  Serial.insert(moment, :by_90)
+  expect shown_counters() == [65_515, 30, 65_010]
+  Serial.insert(moment, :by_180)
+  expect shown_counters() == [65_505, 65_516, 65_010]
+  Serial.insert(moment, :by_270)
+  expect shown_counters() == [19, 65_506, 65_010]
+  Serial.insert(moment)
+  expect shown_counters() == [29, 20, 65_010]
+}
+
+test "a load is turned before it's scaled"
+    with Serial = SimulatedMagnetometer(PerAxis<Scale> { x: 2e-12, y: -5e-12, z: 1e-13 }) {
+  Serial.insert(MagneticMoment(2e-11, -1e-10, -3e-12), :by_90)
+  expect shown_counters() == [49, 65_532, 64_970]
+}
+
 test "shifts add up, and outlast the load" {
   Serial.insert(MagneticMoment(1e-9, 1e-9, 1e-9))
   for _ in 0..2 {
