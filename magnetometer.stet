@@ -16,6 +16,7 @@ pub type PerAxis<T: Plain> = axes.PerAxis<T>
 pub type Change = counter.Change
 pub type JumpLimit = counter.JumpLimit
 pub type MagneticMoment = moments.MagneticMoment
+pub type Scale = moments.Scale
 pub type Direction = moments.Direction
 pub type OutOfRange = moments.OutOfRange
 
@@ -29,10 +30,6 @@ pub port Serial {
   read() within 2s -> received(List<u8>) | closed
     guarded claim if result is :received(bytes) { bytes.size > 0 }
 }
-
-// The moment of one count in A·m², which is negative if the axis points the other way. Under 1e-15,
-// a count would be lost when the moment is rounded.
-pub type Scale = F64 where it.is_finite() and it.abs() >= 1e-15
 
 pub data Settings {
   scale: PerAxis<Scale>,

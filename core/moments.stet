@@ -13,6 +13,10 @@ const femto_per_unit = 1e15
 // The largest component in A·m². The difference of two is then under 2^53 fA·m².
 pub const max_component = 4.0
 
+// The moment of one count in A·m², which is negative if the axis points the other way. Under 1e-15,
+// a count would be lost when the moment is rounded.
+pub type Scale = F64 where it.is_finite() and it.abs() >= 1e-15
+
 // Moments can be added, subtracted and negated exactly. They can also be scaled, as for a mean,
 // which may leave a fraction of an fA·m² that `rounded` removes.
 pub type MagneticMoment { femto_x: F64, femto_y: F64, femto_z: F64 }
@@ -111,6 +115,26 @@ fn MagneticMoment.is_finite(self) -> Bool {
 
 // Returns the angle of a slope. Adding 0 turns -0 into 0.
 fn degrees(rise: F64, run: F64) -> F64 { rise.atan2(run).to_degrees() + 0.0 }
+
+// Returns the mean of four whole moments, rounded to a whole one with halves away from zero.
+pub fn mean(four: [MagneticMoment; 4]) -> MagneticMoment {
+  proved require every at in 0..4 { four[at].is_whole() }
+
+  [a, b, c, d] = four
+  MagneticMoment {
+    femto_x: mean_component(a.femto_x, b.femto_x, c.femto_x, d.femto_x),
+    femto_y: mean_component(a.femto_y, b.femto_y, c.femto_y, d.femto_y),
+    femto_z: mean_component(a.femto_z, b.femto_z, c.femto_z, d.femto_z),
+  }
+}
+
+// The sum is an Int, since it can pass 2^53, where a float would round it.
+fn mean_component(a: F64, b: F64, c: F64, d: F64) -> F64 {
+  proved require is_whole_femto(a), is_whole_femto(b), is_whole_femto(c), is_whole_femto(d)
+
+  sum = Int(a) + Int(b) + Int(c) + Int(d)
+  F64((sum + 2 * sum.sign()) / 4)
+}
 
 fn from_femto(x: F64, y: F64, z: F64) -> MagneticMoment fails OutOfRange {
   MagneticMoment { femto_x: whole(x), femto_y: whole(y), femto_z: whole(z) }

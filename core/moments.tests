@@ -143,3 +143,17 @@ test "the intensity and direction lead back to the moment" (femto: [Femto; 3]) {
   expect moment.along(:y).is_near(horizontal * declination.to_radians().sin(), tolerance)
   expect moment.along(:z).is_near(length * inclination.to_radians().sin(), tolerance)
 }
+
+test "a mean of four is rounded with halves away from zero" {
+  zero = MagneticMoment.zero()
+  expect mean([from_whole([1, 2, 3]), zero, zero, zero]) == from_whole([0, 1, 1])
+  expect mean([zero, from_whole([6, 10, -10]), zero, zero]) == from_whole([2, 3, -3])
+  expect "{mean([zero, zero, zero, from_whole([-1, -2, -3])])}" == "(0, -1e-15, -1e-15) A·m²"
+}
+
+test "a mean of four is exact where a sum of floats isn't" {
+  top = 4_000_000_000_000_000
+  most = from_whole([top, -top, top])
+  less = from_whole([top - 3, 3 - top, top])
+  expect mean([most, most, most, less]) == from_whole([top - 1, 1 - top, top])
+}

@@ -1,0 +1,92 @@
+// Works out a run's result from its counts.
+
+must only panic explicitly
+
+import arrays
+import ./axes { PerAxis, Turn }
+import ./moments { MagneticMoment, OutOfRange, Scale }
+
+// A specimen's moment, from readings at four turns with the drift taken out.
+pub type Run {
+  // The mean of the four readings, each turned back to 0°, with the holder still in it.
+  pub readonly raw: MagneticMoment,
+  // The holder's moment that was taken off, which is zero in a holder run.
+  pub readonly holder: MagneticMoment,
+  // The specimen's moment, which is `raw` less the holder.
+  pub readonly moment: MagneticMoment,
+  // The readings at 0°, 90°, 180° and 270°, each turned back to 0° and less the holder.
+  pub readonly positions: [MagneticMoment; 4],
+  // What the empty chamber read at the end, in counts.
+  pub readonly drift: PerAxis<Int>,
+  // How far the positions are from the moment, as a standard deviation in A·m².
+  pub readonly scatter: F64,
+}
+
+pub data TooMuchDrift { drift: PerAxis<Int> }
+
+pub TooMuchDrift is Shown {
+  fn text(self) -> Text {
+    "the run drifted by ({@drift.x}, {@drift.y}, {@drift.z}) counts, which is over its drift_limit"
+  }
+}
+
+// Takes the counts of steps 1 to 5. The last of them are the drift.
+pub fn from_counts(
+  counts: [PerAxis<Int>; 5],
+  drift_limit: Size,
+  scale: PerAxis<Scale>,
+  holder: MagneticMoment,
+) -> Run fails TooMuchDrift | OutOfRange {
+  drift = counts[4]
+  if exceeds(drift.x, drift_limit)
+      or exceeds(drift.y, drift_limit)
+      or exceeds(drift.z, drift_limit) {
+    fail TooMuchDrift { drift }
+  }
+
+  corrected = [
+    correct(counts[0], drift, :by_0, scale),
+    correct(counts[1], drift, :by_90, scale),
+    correct(counts[2], drift, :by_180, scale),
+    correct(counts[3], drift, :by_270, scale),
+  ]
+  raw = moments.mean(corrected)
+  moment = raw - holder
+  positions = arrays.map(corrected, position => position - holder)
+  Run { raw, holder, moment, positions, drift, scatter: scatter(positions, moment) }
+}
+
+fn exceeds(drift: Int, limit: Size) -> Bool { not (-limit <= drift <= limit) }
+
+// Takes one position's share of the drift off its counts, scales them and turns them back to 0°.
+fn correct(
+  counts: PerAxis<Int>,
+  drift: PerAxis<Int>,
+  turn: Turn,
+  scale: PerAxis<Scale>,
+) -> MagneticMoment fails OutOfRange {
+  step = Int(turn) + 1
+  x = without_drift(counts.x, drift.x, step) * scale.x
+  y = without_drift(counts.y, drift.y, step) * scale.y
+  z = without_drift(counts.z, drift.z, step) * scale.z
+
+  // Rounding treats both signs alike, so it can come after the turn.
+  match turn {
+    :by_0 => MagneticMoment(x, y, z)
+    :by_90 => MagneticMoment(y, -x, z)
+    :by_180 => MagneticMoment(-x, -y, z)
+    :by_270 => MagneticMoment(-y, x, z)
+  }
+}
+
+type TurnedStep = Int where 1 <= it <= 4
+
+// The drift is taken off in whole fifths of a count, so a steady one cancels exactly. In floats,
+// its last digits could tip a rounding.
+fn without_drift(count: Int, drift: Int, step: TurnedStep) -> F64 {
+  F64(5 * i128(count) - step * i128(drift)) / 5.0
+}
+
+fn scatter(positions: [MagneticMoment; 4], moment: MagneticMoment) -> F64 {
+  (positions.sum(position => (position - moment).intensity().powi(2)) / 3.0).sqrt()
+}
