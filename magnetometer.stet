@@ -8,6 +8,7 @@ import ./core/axes
 import ./core/counter
 import ./core/moments
 import ./core/protocol { Counters }
+import ./core/runs
 import ./core/tracking { Track }
 
 pub type Axis = axes.Axis
@@ -19,6 +20,9 @@ pub type MagneticMoment = moments.MagneticMoment
 pub type Scale = moments.Scale
 pub type Direction = moments.Direction
 pub type OutOfRange = moments.OutOfRange
+pub type Run = runs.Run
+pub type RunStep = runs.RunStep
+pub type TooMuchDrift = runs.TooMuchDrift
 
 // The serial line to one instrument. The program opens the device and provides this port. Its
 // operations have no `reads` or `writes` verb, since only a fully trusted package may call those.
@@ -51,11 +55,10 @@ pub unique type Magnetometer {
   claim @holder.is_whole()
 
   // Whatever the call is and however it ends, each request takes the next sequence number.
+  claim every pub method { Serial.write.calls.size == poll.calls.size }
+  claim every pub method except [run] { poll.calls.size <= 1 }
   claim every pub method {
-    poll.calls.size <= 1 and Serial.write.calls.size == poll.calls.size
-  }
-  claim every pub method {
-    before poll(sequence, _) { sequence == old @next_sequence }
+    before poll(sequence, _) { sequence == u16.wrap(old @next_sequence + poll.calls.size) }
   }
   claim every pub method {
     @next_sequence == u16.wrap(old @next_sequence + poll.calls.size)
@@ -215,6 +218,31 @@ pub fn Magnetometer.set_holder(edit self, holder: MagneticMoment) fails OutOfRan
   claim identical(self, Magnetometer { ..old self, holder: @holder })
 
   @holder = holder.rounded()
+}
+
+// Measures a specimen at four turns, between two readings of the empty chamber, and takes out the
+// drift. `load` is asked for each step in order, and returns once the chamber is ready. The first
+// step is a zero, so single readings can carry on afterwards.
+pub fn Magnetometer.run<E>(edit self, load: fn(RunStep) fails E, drift_limit: Size) -> Run
+    fails E | LineError | OutOfRange | FluxJump | TooMuchDrift uses Serial {
+  load(:empty_before)
+  @zero()
+  counts = [
+    @read_step(:at_0, load),
+    @read_step(:at_90, load),
+    @read_step(:at_180, load),
+    @read_step(:at_270, load),
+    @read_step(:empty_after, load),
+  ]
+  runs.from_counts(counts, drift_limit, @settings.scale, @holder)
+}
+
+fn Magnetometer.read_step<E>(edit self, step: RunStep, load: fn(RunStep) fails E) -> PerAxis<Int>
+    fails E | LineError | OutOfRange | FluxJump {
+  load(step)
+  reading = @read() catch NotZeroed { panic("a run starts with a zero") }
+  if not reading.is_clean { fail FluxJump {} }
+  reading.counts
 }
 
 // Whether a counter leapt by more than the limit between the last reading and this one.

@@ -1,10 +1,20 @@
-// Works out a run's result from its counts.
+// The steps of a run, and the arithmetic that makes a result of their counts.
 
 must only panic explicitly
 
 import arrays
 import ./axes { PerAxis, Turn }
 import ./moments { MagneticMoment, OutOfRange, Scale }
+
+// What the chamber has to hold at each step, in order. It's empty where there's no turn.
+pub table RunStep | turn: Turn? {
+  empty_before    | none
+  at_0            | :by_0
+  at_90           | :by_90
+  at_180          | :by_180
+  at_270          | :by_270
+  empty_after     | none
+}
 
 // A specimen's moment, from readings at four turns with the drift taken out.
 pub type Run {

@@ -1,0 +1,134 @@
+// Runs, as an importer sees them. Moments are in units of 1e-12 A·m², which is one count.
+
+import ../magnetometer {
+  Change, FluxJump, MagneticMoment, Magnetometer, OutOfRange, PerAxis, RunStep, Scale, Serial,
+  Settings, TooMuchDrift, simulated_scale,
+}
+
+with magnetometer
+
+const drift_limit = 100
+
+fn pico(x: F64, y: F64, z: F64) -> MagneticMoment {
+  MagneticMoment(x * 1e-12, y * 1e-12, z * 1e-12)
+}
+
+fn holder() -> MagneticMoment { pico(40.0, 0.0, -10.0) }
+
+fn specimen() -> MagneticMoment { pico(3000.0, -2000.0, 1000.0) }
+
+fn new_driver(scale: PerAxis<Scale> = simulated_scale) -> Magnetometer {
+  var driver = Magnetometer(Settings { scale, jump_limit: 10_000 })
+  driver.set_holder(holder())
+  driver
+}
+
+// Loads the chamber so that steps 1 to 5 have these counts, and keeps the steps that it's asked
+// for.
+type Script { counts: [[Int; 3]; 5], asked: List<RunStep> = [] }
+
+fn Script.load(edit self, step: RunStep) {
+  @asked.push(step)
+  if step is :empty_before { return Serial.empty() }
+  [x, y, z] = @counts[Int(step) - 1]
+  Serial.insert(pico(F64(x), F64(y), F64(z)))
+}
+
+// The specimen on its holder, with a drift of (5, -3, 0) at each step.
+fn drifting() -> Script {
+  Script {
+    counts: [
+      [3045, -2003, 990],
+      [2010, 3034, 990],
+      [-3025, 1991, 990],
+      [-1980, -3052, 990],
+      [25, -15, 0],
+    ],
+  }
+}
+
+fn ending_at(drift: [Int; 3]) -> Script {
+  Script { counts: [[0; 3], [0; 3], [0; 3], [0; 3], drift] }
+}
+
+test "steady drift is taken out, and single readings carry on afterwards" {
+  var driver = new_driver(), script = drifting()
+  run = driver.run(step => script.load(step), drift_limit)
+  expect run.raw == pico(3040.0, -2000.0, 990.0)
+  expect run.holder == holder() and driver.holder == holder()
+  expect run.moment == specimen()
+  expect run.positions == [specimen(); 4]
+  expect run.drift == PerAxis { x: 25, y: -15, z: 0 }
+  expect run.scatter == 0.0
+
+  reading = driver.read()
+  expect reading.counts == PerAxis { x: 25, y: -15, z: 0 }
+  expect reading.changes == PerAxis<Change>.same(0)
+}
+
+test "each step is loaded once, in order, and then read" {
+  var driver = new_driver(), turns = List<Text>()
+  _ = driver.run(step => {
+    expect Int(step) == turns.size and Serial.write.calls.size == turns.size
+    turns.push(step.turn?.name else "empty")
+  }, drift_limit)
+
+  expect turns == ["empty", "by_0", "by_90", "by_180", "by_270", "empty"]
+  expect Serial.write.calls.size == 6
+}
+
+test "a jump ends a run at once, and the next run needs no zero of its own" {
+  jump_at = each(1..=5)
+  var driver = new_driver(), script = drifting()
+  expect driver.run(step => {
+    script.load(step)
+    if Int(step) == jump_at { Serial.shift_flux(:z, 25_000) }
+  }, drift_limit) fails FluxJump {}
+
+  expect script.asked == RunStep.all[..jump_at + 1]
+  expect driver.read().moment() fails FluxJump {}
+
+  expect driver.run(step => script.load(step), drift_limit).moment == specimen()
+}
+
+test "drift over the limit fails a run, whose zero and readings still count" {
+  var driver = new_driver(), script = ending_at([0, 0, 100])
+  expect driver.run(step => script.load(step), drift_limit).raw == pico(0.0, 0.0, -50.0)
+
+  Serial.shift_flux(:x, 7)
+  script = ending_at([0, -101, 0])
+  expect driver.run(step => script.load(step), drift_limit) fails TooMuchDrift {
+    drift: PerAxis { x: 0, y: -101, z: 0 },
+  }
+
+  expect driver.read().counts == PerAxis { x: 0, y: -101, z: 0 }
+}
+
+test "a reading that's out of range ends a run at once, even if it also jumped" {
+  var driver = new_driver(PerAxis<Scale>.same(1.0))
+  var script = Script { counts: [[4, 0, 0], [0, each(5, 25_000), 0], [0; 3], [0; 3], [0; 3]] }
+  expect driver.run(step => script.load(step), drift_limit) fails OutOfRange {}
+  expect script.asked.size == 3 and Serial.write.calls.size == 3
+}
+
+data Stuck { step: RunStep }
+
+test "a failure to load ends a run with the script's own error" {
+  var driver = new_driver(), script = drifting()
+  expect driver.run(step => {
+    script.load(step)
+    if step is :at_90 { fail Stuck { step } }
+  }, drift_limit) fails Stuck { step: :at_90 }
+
+  expect script.asked.size == 3 and Serial.write.calls.size == 2
+}
+
+test "a closed line ends a run at once" {
+  var driver = new_driver(), script = drifting()
+  expect driver.run(step => {
+    script.load(step)
+    if step is :at_90 { Serial.unplug() }
+  }, drift_limit) fails :disconnected
+
+  expect script.asked.size == 3 and Serial.write.calls.size == 3
+}
