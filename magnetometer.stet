@@ -44,6 +44,8 @@ pub data Settings {
   max_noise_bytes: Size = 4096,
 }
 
+const default_retries = 2
+
 // It's unique, since a copy would reuse sequence numbers and could take the original's replies.
 pub unique type Magnetometer {
   pub readonly settings: Settings,
@@ -223,26 +225,57 @@ pub fn Magnetometer.set_holder(edit self, holder: MagneticMoment) fails OutOfRan
 // Measures a specimen at four turns, between two readings of the empty chamber, and takes out the
 // drift. `load` is asked for each step in order, and returns once the chamber is ready. The first
 // step is a zero, so single readings can carry on afterwards.
-pub fn Magnetometer.run<E>(edit self, load: fn(RunStep) fails E, drift_limit: Size) -> Run
-    fails E | LineError | OutOfRange | FluxJump | TooMuchDrift uses Serial {
-  load(:empty_before)
-  @zero()
-  counts = [
-    @read_step(:at_0, load),
-    @read_step(:at_90, load),
-    @read_step(:at_180, load),
-    @read_step(:at_270, load),
-    @read_step(:empty_after, load),
-  ]
-  runs.from_counts(counts, drift_limit, @settings.scale, @holder)
+// After silence, a bad reply or noise, it asks again up to `retries` times for each step.
+pub fn Magnetometer.run<E>(
+  edit self,
+  load: fn(RunStep) fails E,
+  drift_limit: Size,
+  retries: Size = default_retries,
+) -> Run fails E | LineError | OutOfRange | FluxJump | TooMuchDrift uses Serial {
+  runs.from_counts(@take_steps(load, retries), drift_limit, @settings.scale, @holder)
 }
 
-fn Magnetometer.read_step<E>(edit self, step: RunStep, load: fn(RunStep) fails E) -> PerAxis<Int>
-    fails E | LineError | OutOfRange | FluxJump {
+// Returns the counts of steps 1 to 5.
+fn Magnetometer.take_steps<E>(
+  edit self,
+  load: fn(RunStep) fails E,
+  retries: Size,
+) -> [PerAxis<Int>; 5] fails E | LineError | OutOfRange | FluxJump {
+  load(:empty_before)
+  with_retries(retries, () => @zero())
+  [
+    @read_step(:at_0, load, retries),
+    @read_step(:at_90, load, retries),
+    @read_step(:at_180, load, retries),
+    @read_step(:at_270, load, retries),
+    @read_step(:empty_after, load, retries),
+  ]
+}
+
+fn Magnetometer.read_step<E>(
+  edit self,
+  step: RunStep,
+  load: fn(RunStep) fails E,
+  retries: Size,
+) -> PerAxis<Int> fails E | LineError | OutOfRange | FluxJump {
   load(step)
-  reading = @read() catch NotZeroed { panic("a run starts with a zero") }
+  reading = with_retries(retries, () => @read()) catch NotZeroed {
+    panic("a run starts with a zero")
+  }
+
   if not reading.is_clean { fail FluxJump {} }
   reading.counts
+}
+
+// A caller's deadline looks like silence, but it can't keep this going: the next request fails
+// with :canceled.
+fn with_retries<T, E>(retries: Size, attempt: fn() -> T fails LineError | E) -> T
+    fails LineError | E {
+  for _ in 0..retries {
+    return attempt() catch :no_reply | :bad_reply | :too_much_noise { continue }
+  }
+
+  attempt()
 }
 
 // Whether a counter leapt by more than the limit between the last reading and this one.

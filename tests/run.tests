@@ -1,8 +1,8 @@
 // Runs, as an importer sees them. Moments are in units of 1e-12 A·m², which is one count.
 
 import ../magnetometer {
-  Change, FluxJump, MagneticMoment, Magnetometer, OutOfRange, PerAxis, RunStep, Scale, Serial,
-  Settings, TooMuchDrift, simulated_scale,
+  Change, Fault, FluxJump, LineError, MagneticMoment, Magnetometer, OutOfRange, PerAxis, RunStep,
+  Scale, Serial, Settings, TooMuchDrift, simulated_scale,
 }
 
 with magnetometer
@@ -131,4 +131,86 @@ test "a closed line ends a run at once" {
   }, drift_limit) fails :disconnected
 
   expect script.asked.size == 3 and Serial.write.calls.size == 3
+}
+
+fn spoil(faults: [Fault]) {
+  for fault in faults { Serial.spoil_reply(fault) }
+}
+
+const garbled = Fault.garbled(6, 0x01)
+
+test "each step has its own retries, and isn't loaded again" {
+  var driver = new_driver(), script = drifting()
+  run = driver.run(step => {
+    script.load(step)
+    if step is :empty_before { spoil([:late]) }
+    if step is :at_90 { spoil([:lost, garbled]) }
+    if step is :at_270 { spoil([:lost, :lost]) }
+  }, drift_limit)
+
+  expect Serial.write.calls.size == 11 and script.asked == RunStep.all
+  expect run == driver.run(step => script.load(step), drift_limit)
+}
+
+test "a step that runs out of retries fails with its last error" {
+  var driver = new_driver(), script = drifting()
+  expect driver.run(step => {
+    script.load(step)
+    if step is :at_90 { spoil([:lost, :lost, garbled]) }
+  }, drift_limit) fails :bad_reply
+
+  expect script.asked.size == 3 and Serial.write.calls.size == 5
+}
+
+test "with no retries, one lost reply fails a run" {
+  lost_at = each(0..=5)
+  var driver = new_driver()
+  expect driver.run(
+    step => if Int(step) == lost_at { spoil([:lost]) },
+    drift_limit,
+    retries: 0,
+  ) fails :no_reply
+  expect Serial.write.calls.size == lost_at + 1
+}
+
+test "a flood of noise is retried" {
+  var driver = new_driver(), script = drifting()
+  run = driver.run(step => {
+    script.load(step)
+    if step is :at_0 { spoil([:noise(List.filled(4097, u8(0)))]) }
+  }, drift_limit)
+
+  expect run.moment == specimen() and Serial.write.calls.size == 7
+}
+
+test "a jump behind a lost reply still ends a run" {
+  var driver = new_driver()
+  expect driver.run(step => {
+    if step is :at_0 {
+      Serial.shift_flux(:z, 25_000)
+      spoil([:lost])
+    }
+  }, drift_limit) fails FluxJump {}
+
+  expect Serial.write.calls.size == 3
+}
+
+test "a cancellation isn't retried" {
+  var driver = new_driver()
+  expect driver.run(
+    step => if step is :at_90 { Serial.read.answer_next(:canceled) },
+    drift_limit,
+  ) fails :canceled
+  expect Serial.write.calls.size == 3
+}
+
+test "a failure to load isn't retried, even if it's a line's error" {
+  stuck_at = each(0..=5)
+  var driver = new_driver(), script = drifting()
+  expect driver.run(step => {
+    script.load(step)
+    if Int(step) == stuck_at { fail LineError.no_reply }
+  }, drift_limit) fails :no_reply
+
+  expect script.asked.size == stuck_at + 1 and Serial.write.calls.size == stuck_at
 }

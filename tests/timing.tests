@@ -46,3 +46,17 @@ test "a reply may take longer than that, if no silence in it does" {
     expect driver.read().counts.x == 5
   }
 }
+
+test "a caller's deadline ends a run, however many retries it has left" {
+  sim.set_max_delay(0ms)
+  var driver = zeroed(), loadings = 0
+  start = Clock.monotonic()
+  with Serial = SlowLine { read_pause: 1h } {
+    expect tasks.within(
+      5s,
+      () => driver.run(_ => loadings += 1, drift_limit: 0, retries: 1 << 56),
+    ) fails :canceled
+  }
+
+  expect Clock.monotonic() - start == 5s and loadings == 1
+}
