@@ -58,7 +58,7 @@ pub unique type Magnetometer {
 
   // Whatever the call is and however it ends, each request takes the next sequence number.
   claim every pub method { Serial.write.calls.size == poll.calls.size }
-  claim every pub method except [run] { poll.calls.size <= 1 }
+  claim every pub method except [run, holder_run] { poll.calls.size <= 1 }
   claim every pub method {
     before poll(sequence, _) { sequence == u16.wrap(old @next_sequence + poll.calls.size) }
   }
@@ -233,6 +233,20 @@ pub fn Magnetometer.run<E>(
   retries: Size = default_retries,
 ) -> Run fails E | LineError | OutOfRange | FluxJump | TooMuchDrift uses Serial {
   runs.from_counts(@take_steps(load, retries), drift_limit, @settings.scale, @holder)
+}
+
+// Runs the empty holder, with nothing taken off, and subtracts its mean from later runs and
+// readings. If it fails, the holder's earlier moment is kept.
+pub fn Magnetometer.holder_run<E>(
+  edit self,
+  load: fn(RunStep) fails E,
+  drift_limit: Size,
+  retries: Size = default_retries,
+) -> ignorable Run fails E | LineError | OutOfRange | FluxJump | TooMuchDrift uses Serial {
+  counts = @take_steps(load, retries)
+  run = runs.from_counts(counts, drift_limit, @settings.scale, MagneticMoment.zero())
+  @holder = run.raw
+  run
 }
 
 // Returns the counts of steps 1 to 5.

@@ -214,3 +214,47 @@ test "a failure to load isn't retried, even if it's a line's error" {
 
   expect script.asked.size == stuck_at + 1 and Serial.write.calls.size == stuck_at
 }
+
+test "a holder run takes nothing off, and its mean becomes the holder" {
+  var driver = new_driver()
+  driver.set_holder(pico(7.0, 7.0, 7.0))
+  var script = Script { counts: [[46, 0, 10], [6, 40, 10], [-34, 0, 10], [6, -40, 10], [0, 0, 0]] }
+  run = driver.holder_run(step => script.load(step), drift_limit)
+  expect run.positions
+    == [pico(46.0, 0.0, 10.0), pico(40.0, -6.0, 10.0), pico(34.0, 0.0, 10.0), pico(40.0, 6.0, 10.0)]
+  expect run.scatter.is_near(6.92820e-12, 5e-18)
+  expect run.holder == MagneticMoment.zero()
+  expect run.moment == pico(40.0, 0.0, 10.0) and driver.holder == run.moment
+
+  Serial.insert(pico(540.0, 0.0, 10.0))
+  expect driver.read().moment() == pico(500.0, 0.0, 0.0)
+}
+
+test "a holder run with a jump leaves the holder as it was" {
+  jump_at = each(3, 5)
+  var driver = new_driver(), script = drifting()
+  expect driver.holder_run(step => {
+    script.load(step)
+    if Int(step) == jump_at { Serial.shift_flux(:z, 25_000) }
+  }, drift_limit) fails FluxJump {}
+
+  expect script.asked.size == jump_at + 1 and driver.holder == holder()
+  expect driver.read().moment() fails FluxJump {}
+
+  driver.holder_run(step => script.load(step), drift_limit)
+  expect driver.holder == holder() + specimen()
+}
+
+test "so does one with too much drift" {
+  var driver = new_driver(), script = ending_at([0, -101, 0])
+  expect driver.holder_run(step => script.load(step), drift_limit) fails TooMuchDrift { .. }
+  expect driver.holder == holder()
+}
+
+test "a holder run retries twice, unless it's told otherwise" {
+  var driver = new_driver()
+  spoil([:lost, :lost, :lost, :lost])
+  expect driver.holder_run(_ => {}, drift_limit) fails :no_reply
+  expect driver.holder_run(_ => {}, drift_limit, retries: 0) fails :no_reply
+  expect Serial.write.calls.size == 4 and driver.holder == holder()
+}
