@@ -224,8 +224,8 @@ pub fn Magnetometer.set_holder(edit self, holder: MagneticMoment) fails OutOfRan
 
 // Measures a specimen at four turns, between two readings of the empty chamber, and takes out the
 // drift. `load` is asked for each step in order, and returns once the chamber is ready. The first
-// step is a zero, so single readings can carry on afterwards.
-// After silence, a bad reply or noise, it asks again up to `retries` times for each step.
+// step is a zero, so single readings can carry on afterwards. After silence, a bad reply or noise,
+// it sends a new request, up to `retries` times for each step.
 pub fn Magnetometer.run<E>(
   edit self,
   load: fn(RunStep) fails E,

@@ -123,11 +123,13 @@ test "a failure to load ends a run with the script's own error" {
   expect script.asked.size == 3 and Serial.write.calls.size == 2
 }
 
-test "a closed line ends a run at once" {
+test "a line that closes before or after the request ends a run at once" {
   var driver = new_driver(), script = drifting()
   expect driver.run(step => {
     script.load(step)
-    if step is :at_90 { Serial.unplug() }
+    if step is :at_90 {
+      if each(true, false) { Serial.unplug() } else { Serial.read.answer_next(:closed) }
+    }
   }, drift_limit) fails :disconnected
 
   expect script.asked.size == 3 and Serial.write.calls.size == 3
@@ -257,4 +259,19 @@ test "a holder run retries twice, unless it's told otherwise" {
   expect driver.holder_run(_ => {}, drift_limit) fails :no_reply
   expect driver.holder_run(_ => {}, drift_limit, retries: 0) fails :no_reply
   expect Serial.write.calls.size == 4 and driver.holder == holder()
+}
+
+test "whatever the line loses or delays, a holder run is right or changes no holder" {
+  var driver = new_driver()
+  simulate(() => {
+    run = driver.holder_run(step => {
+      if step.turn is some(turn) { Serial.insert(specimen(), turn) } else { Serial.empty() }
+      Serial.shift_flux(:x, 5)
+    }, drift_limit) catch LineError(_) {
+      expect driver.holder == holder()
+      return
+    }
+
+    expect run.positions == [specimen(); 4] and driver.holder == specimen()
+  })
 }

@@ -1,0 +1,200 @@
+// Compares runs with a plain model in whole numbers, on an instrument that drifts and jumps and a
+// line that misbehaves.
+
+import ../magnetometer {
+  Axis, Fault, FluxJump, LineError, MagneticMoment, Magnetometer, PerAxis, Run, RunStep, Scale,
+  Serial, Settings, TooMuchDrift,
+}
+
+with magnetometer
+
+const jump_limit = 1000
+
+// The x, y and z axes, in counts or in fA·m².
+type Triple = [Int; 3]
+
+type Shift = Int where -1000 <= it <= 1000
+type FemtoPerCount = Int where -5000 <= it <= 5000 and it != 0
+type Retries = Int where 0 <= it <= 3
+type DriftLimit = Int where 0 <= it <= 5000
+type Trouble = lost | late | garbled
+type Troubles = List<Trouble> where it.size <= 3
+
+data Plan {
+  is_holder_run: Bool,
+  // How far the flux moves as each step is loaded, and what becomes of that step's first replies.
+  shifts: [[Shift; 3]; 6],
+  troubles: List<(RunStep, Troubles)>,
+  jump: (RunStep, Axis)?,
+  retries: Retries,
+  drift_limit: DriftLimit,
+}
+
+type Plans = List<Plan> where it.size <= 4
+
+fn Plan.shift(self, step: RunStep, axis: Axis) -> Int {
+  if @jump == (step, axis) { jump_limit + 1 } else { @shifts[Int(step)][Int(axis)] }
+}
+
+// This leaves out any trouble that the run would give up before, which would spoil the next run.
+fn Plan.troubles_at(self, step: RunStep) -> List<Trouble> {
+  (_, troubles) = @troubles.first_where(((at, _)) => at == step) else return []
+  copy troubles.first_items(@retries + 1)
+}
+
+fn Plan.load(self, step: RunStep) {
+  for axis in Axis.all { Serial.shift_flux(axis, @shift(step, axis)) }
+  for trouble in @troubles_at(step) {
+    Serial.spoil_reply(match trouble {
+      :lost => Fault.lost
+      :late => Fault.late
+      :garbled => Fault.garbled(5, 0x10)
+    })
+  }
+}
+
+type Outcome = line_failed(LineError) | jumped | drifted(Triple) | measured(List<Triple>, Triple)
+
+data Model { scale: Triple, requests: Int = 0, loadings: Int = 0, is_reply_overdue: Bool = false }
+
+// Sends one step's requests, and returns the last error if none of them is answered.
+fn Model.ask(edit self, troubles: [Trouble], retries: Int) -> LineError? {
+  for attempt, trouble in troubles {
+    @requests += 1
+    is_silent = trouble != :garbled and not @is_reply_overdue
+    @is_reply_overdue = trouble == :late
+    if attempt == retries {
+      return if is_silent { :no_reply } else { :bad_reply }
+    }
+  }
+
+  @requests += 1
+  @is_reply_overdue = false
+  none
+}
+
+fn Model.run(edit self, plan: Plan) -> Outcome {
+  var counts = List<Triple>(), flux: Triple = [0; 3]
+  for step in RunStep.all {
+    @loadings += 1
+    if @ask(plan.troubles_at(step), plan.retries) is some(error) { return :line_failed(error) }
+    if step != :empty_before {
+      if Axis.all.any(axis => plan.shift(step, axis).abs() > jump_limit) { return :jumped }
+      for at, axis in Axis.all { flux[at] += plan.shift(step, axis) }
+    }
+
+    counts.push(flux)
+  }
+
+  drift = counts[5]
+  if drift.any(count => count.abs() > plan.drift_limit) { return :drifted(drift) }
+
+  var positions = List<Triple>()
+  for k in 1..=4 {
+    var femto: Triple = [0; 3]
+    for at in 0..3 {
+      femto[at] = nearest((5 * counts[k][at] - k * drift[at]) * @scale[at], 5)
+    }
+
+    // Turning on to a whole circle is the same as turning back.
+    for _ in k - 1..4 { femto = [-femto[1], femto[0], femto[2]] }
+    positions.push(femto)
+  }
+
+  :measured(positions, drift)
+}
+
+fn nearest(numerator: Int, denominator: Int) -> Int {
+  numerator.mul_div(1, denominator, :half_up) else panic("the denominator isn't zero")
+}
+
+fn moment_of(femto: [Int]) -> MagneticMoment {
+  MagneticMoment(F64(femto[0]) / 1e15, F64(femto[1]) / 1e15, F64(femto[2]) / 1e15)
+}
+
+fn per_axis(counts: Triple) -> PerAxis<Int> { PerAxis { x: counts[0], y: counts[1], z: counts[2] } }
+
+fn carry_out(edit driver: Magnetometer, plan: Plan, edit loadings: Int) -> Run {
+  if plan.is_holder_run {
+    driver.holder_run(step => {
+      loadings += 1
+      plan.load(step)
+    }, plan.drift_limit, plan.retries)
+  } else {
+    driver.run(step => {
+      loadings += 1
+      plan.load(step)
+    }, plan.drift_limit, plan.retries)
+  }
+}
+
+test "runs agree with the model" (scale: [FemtoPerCount; 3], plans: Plans) {
+  [x, y, z] = scale
+  var driver = Magnetometer(Settings {
+    scale: PerAxis<Scale> { x: F64(x) / 1e15, y: F64(y) / 1e15, z: F64(z) / 1e15 },
+    jump_limit,
+  })
+
+  var model = Model { scale: [x, y, z] }, holder = MagneticMoment.zero(), loadings = 0
+
+  for plan in plans {
+    match model.run(plan) {
+      :line_failed(error) => {
+        expect carry_out(edit driver, plan, edit loadings) fails LineError(actual)
+          and actual == error
+      }
+      :jumped => {
+        expect carry_out(edit driver, plan, edit loadings) fails FluxJump {}
+      }
+      :drifted(drift) => {
+        expect carry_out(edit driver, plan, edit loadings) fails TooMuchDrift(actual)
+          and actual.drift == per_axis(drift)
+      }
+      :measured(positions, drift) => {
+        run = carry_out(edit driver, plan, edit loadings)
+        mean = [0, 1, 2].map(at => nearest(positions.sum(position => position[at]), 4))
+        taken_off = if plan.is_holder_run { MagneticMoment.zero() } else { holder }
+        expect run.raw == moment_of(mean) and run.holder == taken_off
+        expect run.moment == run.raw - taken_off and run.moment + taken_off == run.raw
+        expect run.positions[..] == positions.map(position => moment_of(position) - taken_off)
+        expect run.drift == per_axis(drift)
+
+        squares = positions.sum(position => [0, 1, 2].sum(at => (position[at] - mean[at]).pow(2)))
+        scatter = (F64(squares) / 3.0).sqrt() / 1e15
+        expect run.scatter.is_near(scatter, 1e-14 * scatter)
+        if plan.is_holder_run { holder = run.raw }
+      }
+    }
+
+    expect driver.holder == holder
+    expect loadings == model.loadings and Serial.write.calls.size == model.requests
+  }
+}
+
+type Weight = Int where 1 <= it <= 1_000_000
+
+test "steady drift changes nothing but the drift, on any scale" (
+  weights: [Weight; 3],
+  shifts: [[Shift; 3]; 6],
+  steady: [Shift; 3],
+) {
+  // Halves of 1e-15 make ties for the rounding, and the others have digits to lose.
+  scale = PerAxis<Scale> {
+    x: F64(weights[0] + 2) * 0.5e-15,
+    y: -1e-8 / F64(weights[1]),
+    z: 1e-4 / F64(weights[2]),
+  }
+
+  var driver = Magnetometer(Settings { scale, jump_limit: 2 * jump_limit })
+  driver.set_holder(MagneticMoment(4e-11, -1.2e-11, 7e-12))
+  plan = Plan { is_holder_run: false, shifts, troubles: [], jump: none, retries: 0, drift_limit: 0 }
+  still = driver.run(step => plan.load(step), drift_limit: 10_000)
+  drifting = driver.run(step => {
+    plan.load(step)
+    for at, axis in Axis.all { Serial.shift_flux(axis, steady[at]) }
+  }, drift_limit: 10_000)
+
+  expect drifting.moment == still.moment and drifting.positions == still.positions
+  expect drifting.scatter == still.scatter
+  expect drifting.drift.x == still.drift.x + 5 * steady[0]
+}
