@@ -255,6 +255,10 @@ fn Magnetometer.take_steps<E>(
   load: fn(RunStep) fails E,
   retries: Size,
 ) -> [PerAxis<Int>; 5] fails E | LineError | OutOfRange | FluxJump {
+  claim before poll(sequence, _) { sequence == u16.wrap(old @next_sequence + poll.calls.size) }
+  claim @keeps_up_since(old self)
+  claim poll.calls.size <= 6 * (retries + 1)
+
   load(:empty_before)
   with_retries(retries, () => @zero())
   [
@@ -272,6 +276,10 @@ fn Magnetometer.read_step<E>(
   load: fn(RunStep) fails E,
   retries: Size,
 ) -> PerAxis<Int> fails E | LineError | OutOfRange | FluxJump {
+  claim before poll(sequence, _) { sequence == u16.wrap(old @next_sequence + poll.calls.size) }
+  claim @keeps_up_since(old self)
+  claim poll.calls.size <= retries + 1
+
   load(step)
   reading = with_retries(retries, () => @read()) catch NotZeroed {
     panic("a run starts with a zero")
@@ -286,7 +294,9 @@ fn Magnetometer.read_step<E>(
 fn with_retries<T, E>(retries: Size, attempt: fn() -> T fails LineError | E) -> T
     fails LineError | E {
   for _ in 0..retries {
-    return attempt() catch :no_reply | :bad_reply | :too_much_noise { continue }
+    return attempt() catch LineError.no_reply | LineError.bad_reply | LineError.too_much_noise {
+      continue
+    }
   }
 
   attempt()
@@ -407,6 +417,17 @@ fn receive() -> List<u8>? fails LineError {
     :closed | :malformed | :cut_short(_) => fail LineError.disconnected
     :canceled => fail LineError.canceled
   }
+}
+
+// Whether the requests since `start` have each used up a sequence number, the last reply has been
+// counted, and nothing else has changed.
+spec fn Magnetometer.keeps_up_since(self, start: Magnetometer) -> Bool {
+  Serial.write.calls.size == poll.calls.size
+    and @next_sequence == u16.wrap(start.next_sequence + poll.calls.size)
+    and identical(@settings, start.settings)
+    and identical(@holder, start.holder)
+    and (poll called or identical(@track, start.track))
+    and if last poll returned counters { @track is some(track) and track.counters == counters }
 }
 
 spec fn is_scaled(moment: MagneticMoment, counts: PerAxis<Int>, scale: PerAxis<Scale>) -> Bool {
