@@ -2,7 +2,9 @@
 
 import ./core/axes { PerAxis }
 import ./core/counter { JumpLimit }
+import ./core/moments { MagneticMoment, Scale }
 import ./core/protocol { Counters }
+import ./core/runs
 import ./core/tracking { Track }
 
 // Tracks the true flux along a path, seeing only the wrapped counters. As long as each step is
@@ -23,6 +25,38 @@ pub fn track_path(start: PerAxis<Int>, path: [PerAxis<Int>], limit: JumpLimit) -
   }
 
   track
+}
+
+// Adding the same counts from each step of a run to the next changes only the drift that it gives.
+pub proof fn steady_drift_cancels(
+  counts: [PerAxis<Int>; 5],
+  drifted: [PerAxis<Int>; 5],
+  per_step: PerAxis<Int>,
+  drift_limit: Size,
+  scale: PerAxis<Scale>,
+  holder: MagneticMoment,
+) {
+  require holder.is_whole()
+  require every at in 0..5 { is_shifted(drifted[at], counts[at], per_step, at + 1) }
+
+  claim if runs.from_counts(counts, drift_limit, scale, holder) returns still
+      and runs.from_counts(drifted, drift_limit, scale, holder) returns moving {
+    identical(moving.raw, still.raw)
+      and identical(moving.moment, still.moment)
+      and identical(moving.positions, still.positions)
+      and identical(moving.scatter, still.scatter)
+  }
+}
+
+spec fn is_shifted(
+  to: PerAxis<Int>,
+  from: PerAxis<Int>,
+  per_step: PerAxis<Int>,
+  steps: Int,
+) -> Bool {
+  to.x == from.x + steps * per_step.x
+    and to.y == from.y + steps * per_step.y
+    and to.z == from.z + steps * per_step.z
 }
 
 fn wrapped(flux: PerAxis<Int>) -> Counters {

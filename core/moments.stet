@@ -120,6 +120,8 @@ fn degrees(rise: F64, run: F64) -> F64 { rise.atan2(run).to_degrees() + 0.0 }
 pub fn mean(four: [MagneticMoment; 4]) -> MagneticMoment {
   proved require every at in 0..4 { four[at].is_whole() }
 
+  claim result.is_whole() and is_mean(result, four)
+
   [a, b, c, d] = four
   MagneticMoment {
     femto_x: mean_component(a.femto_x, b.femto_x, c.femto_x, d.femto_x),
@@ -131,6 +133,8 @@ pub fn mean(four: [MagneticMoment; 4]) -> MagneticMoment {
 // The sum is an Int, since it can pass 2^53, where a float would round it.
 fn mean_component(a: F64, b: F64, c: F64, d: F64) -> F64 {
   proved require is_whole_femto(a), is_whole_femto(b), is_whole_femto(c), is_whole_femto(d)
+
+  claim is_whole_femto(result) and is_mean_component(result, a, b, c, d)
 
   sum = Int(a) + Int(b) + Int(c) + Int(d)
   F64((sum + 2 * sum.sign()) / 4)
@@ -154,6 +158,21 @@ fn whole(femto: F64) -> F64 fails OutOfRange {
 // digits.
 pub spec fn is_rounded(component: F64, value: F64) -> Bool {
   (component - value).abs() <= 5.001e-16 + 1e-15 * value.abs()
+}
+
+// Whether a moment is the nearest whole one to the mean of four, with halves away from zero.
+pub spec fn is_mean(moment: MagneticMoment, four: [MagneticMoment; 4]) -> Bool {
+  [a, b, c, d] = four
+  is_mean_component(moment.femto_x, a.femto_x, b.femto_x, c.femto_x, d.femto_x)
+    and is_mean_component(moment.femto_y, a.femto_y, b.femto_y, c.femto_y, d.femto_y)
+    and is_mean_component(moment.femto_z, a.femto_z, b.femto_z, c.femto_z, d.femto_z)
+}
+
+spec fn is_mean_component(middle: F64, a: F64, b: F64, c: F64, d: F64) -> Bool {
+  if not [middle, a, b, c, d].all(femto => femto.abs() <= 4e15) { return false }
+  sum = Int(a) + Int(b) + Int(c) + Int(d)
+  excess = 4 * Int(middle) - sum
+  if sum >= 0 { -2 < excess <= 2 } else { -2 <= excess < 2 }
 }
 
 pub spec fn MagneticMoment.is_in_range(self) -> Bool {

@@ -31,6 +31,8 @@ pub type Run {
   // How far the positions are from the moment, as a standard deviation in A·m².
   pub readonly scatter: F64,
 }
+  claim @raw.is_whole() and @holder.is_whole()
+  claim @moment + @holder == @raw
 
 pub data TooMuchDrift { drift: PerAxis<Int> }
 
@@ -47,6 +49,14 @@ pub fn from_counts(
   scale: PerAxis<Scale>,
   holder: MagneticMoment,
 ) -> Run fails TooMuchDrift | OutOfRange {
+  proved require holder.is_whole()
+
+  claim (fails TooMuchDrift) == not is_within(counts[4], drift_limit)
+  claim if fails TooMuchDrift(error) { error.drift == counts[4] }
+  claim if succeeds {
+    result.drift == counts[4] and identical(result.holder, holder)
+  }
+
   drift = counts[4]
   if exceeds(drift.x, drift_limit)
       or exceeds(drift.y, drift_limit)
@@ -62,6 +72,7 @@ pub fn from_counts(
   ]
   raw = moments.mean(corrected)
   moment = raw - holder
+  proof moments.holder_adds_back(raw, holder)
   positions = arrays.map(corrected, position => position - holder)
   Run { raw, holder, moment, positions, drift, scatter: scatter(positions, moment) }
 }
@@ -75,6 +86,8 @@ fn correct(
   turn: Turn,
   scale: PerAxis<Scale>,
 ) -> MagneticMoment fails OutOfRange {
+  claim if succeeds { result.is_whole() }
+
   step = Int(turn) + 1
   x = without_drift(counts.x, drift.x, step) * scale.x
   y = without_drift(counts.y, drift.y, step) * scale.y
@@ -99,4 +112,8 @@ fn without_drift(count: Int, drift: Int, step: TurnedStep) -> F64 {
 
 fn scatter(positions: [MagneticMoment; 4], moment: MagneticMoment) -> F64 {
   (positions.sum(position => (position - moment).intensity().powi(2)) / 3.0).sqrt()
+}
+
+pub spec fn is_within(drift: PerAxis<Int>, limit: Int) -> Bool {
+  drift.x.abs() <= limit and drift.y.abs() <= limit and drift.z.abs() <= limit
 }
