@@ -88,6 +88,7 @@ pub type Reading {
   pub readonly holder: MagneticMoment,
 }
   claim @raw.is_whole() and @holder.is_whole()
+  claim if @is_clean { not (@jumps.x or @jumps.y or @jumps.z) }
 
 pub data NotZeroed {}
 
@@ -232,6 +233,13 @@ pub fn Magnetometer.run<E>(
   drift_limit: Size,
   retries: Size = default_retries,
 ) -> Run fails E | LineError | OutOfRange | FluxJump | TooMuchDrift uses Serial {
+  claim identical(@holder, old @holder)
+  claim if succeeds {
+    identical(result.holder, @holder) and @is_sound(result, drift_limit)
+  }
+
+  claim poll.calls.size <= 6 * (retries + 1)
+
   runs.from_counts(@take_steps(load, retries), drift_limit, @settings.scale, @holder)
 }
 
@@ -243,6 +251,14 @@ pub fn Magnetometer.holder_run<E>(
   drift_limit: Size,
   retries: Size = default_retries,
 ) -> ignorable Run fails E | LineError | OutOfRange | FluxJump | TooMuchDrift uses Serial {
+  claim if fails { identical(@holder, old @holder) }
+  claim if succeeds {
+    identical(@holder, result.raw) and result.holder == MagneticMoment.zero()
+  }
+
+  claim if succeeds { @is_sound(result, drift_limit) }
+  claim poll.calls.size <= 6 * (retries + 1)
+
   counts = @take_steps(load, retries)
   run = runs.from_counts(counts, drift_limit, @settings.scale, MagneticMoment.zero())
   @holder = run.raw
@@ -258,19 +274,20 @@ fn Magnetometer.take_steps<E>(
   claim before poll(sequence, _) { sequence == u16.wrap(old @next_sequence + poll.calls.size) }
   claim @keeps_up_since(old self)
   claim poll.calls.size <= 6 * (retries + 1)
+  claim if succeeds { @is_clean_at(result[4]) and is_every_reading_clean() }
 
-  load(:empty_before)
-  with_retries(retries, () => @zero())
+  _ = @take_step(:empty_before, load, retries)
   [
-    @read_step(:at_0, load, retries),
-    @read_step(:at_90, load, retries),
-    @read_step(:at_180, load, retries),
-    @read_step(:at_270, load, retries),
-    @read_step(:empty_after, load, retries),
+    @take_step(:at_0, load, retries),
+    @take_step(:at_90, load, retries),
+    @take_step(:at_180, load, retries),
+    @take_step(:at_270, load, retries),
+    @take_step(:empty_after, load, retries),
   ]
 }
 
-fn Magnetometer.read_step<E>(
+// Loads the chamber once, and returns the counts since the run's zero.
+fn Magnetometer.take_step<E>(
   edit self,
   step: RunStep,
   load: fn(RunStep) fails E,
@@ -279,27 +296,36 @@ fn Magnetometer.read_step<E>(
   claim before poll(sequence, _) { sequence == u16.wrap(old @next_sequence + poll.calls.size) }
   claim @keeps_up_since(old self)
   claim poll.calls.size <= retries + 1
+  claim if succeeds { @is_clean_at(result) and is_every_reading_clean() }
 
   load(step)
-  reading = with_retries(retries, () => @read()) catch NotZeroed {
-    panic("a run starts with a zero")
-  }
 
-  if not reading.is_clean { fail FluxJump {} }
-  reading.counts
-}
-
-// A caller's deadline looks like silence, but it can't keep this going: the next request fails
-// with :canceled.
-fn with_retries<T, E>(retries: Size, attempt: fn() -> T fails LineError | E) -> T
-    fails LineError | E {
+  // A caller's deadline looks like silence, but the next request then fails with :canceled.
   for _ in 0..retries {
-    return attempt() catch LineError.no_reply | LineError.bad_reply | LineError.too_much_noise {
+    invariant Magnetometer.read never returned _
+
+    return @read_counts(step) catch LineError.no_reply | LineError.bad_reply
+        | LineError.too_much_noise {
       continue
     }
   }
 
-  attempt()
+  @read_counts(step)
+}
+
+fn Magnetometer.read_counts(edit self, step: RunStep) -> PerAxis<Int>
+    fails LineError | OutOfRange | FluxJump {
+  claim if succeeds { @is_clean_at(result) and is_every_reading_clean() }
+  claim if fails LineError(_) { Magnetometer.read never returned _ }
+
+  if step is :empty_before {
+    @zero()
+    return PerAxis<Int>.same(0)
+  }
+
+  reading = @read() catch NotZeroed { panic("a run starts with a zero") }
+  if not reading.is_clean { fail FluxJump {} }
+  reading.counts
 }
 
 // Whether a counter leapt by more than the limit between the last reading and this one.
@@ -428,6 +454,20 @@ spec fn Magnetometer.keeps_up_since(self, start: Magnetometer) -> Bool {
     and identical(@holder, start.holder)
     and (poll called or identical(@track, start.track))
     and if last poll returned counters { @track is some(track) and track.counters == counters }
+}
+
+// Whether no reading jumped, and the run's drift is the driver's latest counts and within the
+// limit.
+spec fn Magnetometer.is_sound(self, run: Run, drift_limit: Int) -> Bool {
+  is_every_reading_clean() and @is_clean_at(run.drift) and runs.is_within(run.drift, drift_limit)
+}
+
+spec fn Magnetometer.is_clean_at(self, counts: PerAxis<Int>) -> Bool {
+  @track is some(track) and track.is_clean and track.counts == counts
+}
+
+spec fn is_every_reading_clean() -> Bool {
+  every Magnetometer.read returned reading { reading.is_clean and not reading.is_flux_jump() }
 }
 
 spec fn is_scaled(moment: MagneticMoment, counts: PerAxis<Int>, scale: PerAxis<Scale>) -> Bool {
