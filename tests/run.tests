@@ -275,3 +275,19 @@ test "whatever the line loses or delays, a holder run is right or changes no hol
     expect run.positions == [specimen(); 4] and driver.holder == specimen()
   })
 }
+
+test "the largest steps, drift and limits are worked out exactly" {
+  scale = PerAxis<Scale>.same(2e-5)
+  var driver = Magnetometer(Settings { scale, jump_limit: 32_767 })
+  run = driver.run(
+    step => {
+      Serial.shift_flux(:x, 32_767)
+      Serial.shift_flux(:y, -32_767)
+      Serial.shift_flux(:z, if step is :empty_after { -32_767 } else { 32_767 })
+    },
+    drift_limit: 1 << 56,
+    retries: 1 << 56,
+  )
+  expect run.drift == PerAxis { x: 163_835, y: -163_835, z: 98_301 }
+  expect run.moment == MagneticMoment(0.0, 0.0, 0.65534)
+}
