@@ -28,15 +28,12 @@ None.
 - A bare number that's added to a moment counts in units of 1e-15 A·m², so `moment - 1e-10` silently takes off 1e-25 A·m².
 
 ### Runs
-- A run asks the script to load six steps, once each and in order, and reads after each: empty, turned by 0°, 90°, 180° and 270°, and empty. A turn of 90° shows (x, y, z) as (-y, x, z). Step 0 is an ordinary zero, and the others are ordinary readings.
 - The counts at step 5 are the drift. Step k loses k fifths of it, keeping fractions, and is then scaled, rounded to 1e-15 A·m² and turned back. The raw mean of the four is rounded with halves away from zero.
-- The moment and the positions are less the holder, and the scatter is measured from that moment. As with a single reading, taking the holder off never fails, even if it leaves more than 4 A·m².
-- A holder run takes no holder off, and makes its raw mean the driver's holder.
-- After no reply, a bad reply or too much noise, a run asks again without loading again, up to `retries` times for each step, which is 2 unless given. Any other error ends it at once. A failure to load is never retried, whatever its type.
+- As with a single reading, taking the holder off never fails, even if it leaves more than 4 A·m².
+- A step that runs out of retries fails with its last error. A failure to load is never retried, whatever its type.
 - A deadline that ends a wait looks like silence, so the run fails with `:canceled` at its next request, or with that wait's own error if it has no retries left.
 - Drift over the limit on any axis fails a run, and drift of exactly the limit doesn't. If several things are wrong, the first of these is reported: out of range as read, a flux jump, too much drift, out of range as corrected.
-- A failed run leaves the holder as it was. Its zero and its good replies still count.
 
 ### Direction
-- Declination goes from +x towards +y, and is at least 0 and under 360. One that would round to 360 is 0, and so is a vertical moment's. Inclination is from -90 to 90, positive towards +z.
+- A vertical moment's declination is 0, and so is one that would round to 360.
 - A zero moment has no direction, and nor has one with an infinite or NaN component, which only my own `*` or `/` can make.
