@@ -2,7 +2,6 @@
 
 must only panic explicitly
 
-import arrays
 import ./axes { PerAxis, Turn }
 import ./moments { MagneticMoment, OutOfRange, Scale }
 
@@ -73,7 +72,12 @@ pub fn from_counts(
   raw = moments.mean(corrected)
   moment = raw - holder
   proof moments.holder_adds_back(raw, holder)
-  positions = arrays.map(corrected, position => position - holder)
+  positions = [
+    corrected[0] - holder,
+    corrected[1] - holder,
+    corrected[2] - holder,
+    corrected[3] - holder,
+  ]
   Run { raw, holder, moment, positions, drift, scatter: scatter(positions, moment) }
 }
 
