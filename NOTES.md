@@ -1,7 +1,7 @@
 # Notes
 
 ## Open questions about the spec
-None.
+- **Is it acceptable that rule 7 stops where a step hides a turn of the counter?** With a jump limit of 30,000, steps of 25,000 and four of -6,250 give 15,625 counts. Adding 13,107 to each makes the first 38,107, which reads as a clean -27,429, so the drift reads as -1 and the run gives -17,143. That step is more than the instrument can physically move, and no driver could see it. It takes a jump limit of 16,384 or more. I left it as a limit, as for single readings.
 
 ## What must always hold
 1. A counter that wraps never distorts my measurement: the change between two counts is the one whose absolute value is smallest, modulo the counter's range.
@@ -10,7 +10,7 @@ None.
 4. Subtracting the holder's moment and adding it back gives me the original moment. That's exact for every reading, whatever holder I set, and for my own arithmetic on moments within ±4 A·m². If I've scaled one by `*` or `/`, or added a bare number to it, and not called `rounded()`, its last digits may differ: by 4e-23 A·m² for `MagneticMoment(1e-12, 2e-12, 1e-9) / 3` and a holder of (1e-6, 1e-9, 4e-11).
 5. I never get the reply to an earlier request in place of the one that I asked for, even if an earlier driver sent it. That rests on 16-bit sequence numbers, so it fails by a chance of 1 in 65,536 for each reply left by an earlier driver, and for a reply that's exactly 65,536 requests late.
 6. A reading that fails loses nothing: my zero and my holder stay as they were, and my running counts take in every good reply and nothing else.
-7. Steady drift never changes my answer. Adding the same counts from each step of a run to the next leaves the moment, positions and scatter exactly as they were, whenever both runs succeed. That's for the counts that the driver sees, so a step that's large enough to hide a turn of the counter is outside it (see below).
+7. Steady drift never changes my answer. Adding the same counts from each step of a run to the next leaves the moment, positions and scatter exactly as they were, whenever both runs succeed. That's for the counts that the driver sees, so a step that's large enough to hide a turn of the counter is outside it (see above).
 8. A run with a flux jump or too much drift never gives a moment, and never becomes my holder.
 9. Adding the holder back to a run's moment gives exactly its raw mean.
 
