@@ -1,7 +1,7 @@
 # Notes
 
 ## Open questions about the spec
-- **Is it acceptable that rule 7 stops where a step hides a turn of the counter?** With a jump limit of 30,000, steps of 25,000 and four of -6,250 give 15,625 counts. Adding 13,107 to each makes the first 38,107, which reads as a clean -27,429, so the drift reads as -1 and the run gives -17,143. That step is more than the instrument can physically move, and no driver could see it. It takes a jump limit of 16,384 or more. I left it as a limit, as for single readings.
+None.
 
 ## What must always hold
 1. A counter that wraps never distorts my measurement: the change between two counts is the one whose absolute value is smallest, modulo the counter's range.
@@ -10,9 +10,11 @@
 4. Subtracting the holder's moment and adding it back gives me the original moment. That's exact for every reading, whatever holder I set, and for my own arithmetic on moments within ±4 A·m². If I've scaled one by `*` or `/`, or added a bare number to it, and not called `rounded()`, its last digits may differ: by 4e-23 A·m² for `MagneticMoment(1e-12, 2e-12, 1e-9) / 3` and a holder of (1e-6, 1e-9, 4e-11).
 5. I never get the reply to an earlier request in place of the one that I asked for, even if an earlier driver sent it. That rests on 16-bit sequence numbers, so it fails by a chance of 1 in 65,536 for each reply left by an earlier driver, and for a reply that's exactly 65,536 requests late.
 6. A reading that fails loses nothing: my zero and my holder stay as they were, and my running counts take in every good reply and nothing else.
-7. Steady drift never changes my answer. Adding the same counts from each step of a run to the next leaves the moment, positions and scatter exactly as they were, whenever both runs succeed. That's for the counts that the driver sees, so a step that's large enough to hide a turn of the counter is outside it (see above).
+7. Steady drift never changes my answer. Adding the same counts from each step of a run to the next leaves the moment, positions and scatter exactly as they were, whenever both runs succeed. That's for the counts that the driver sees, so a step that's large enough to hide a turn of the counter is outside it. That takes a jump limit of 16,384 or more and a step beyond that limit, and no driver could see it.
 8. A run with a flux jump or too much drift never gives a moment, and never becomes my holder.
 9. Adding the holder back to a run's moment gives exactly its raw mean.
+10. With three or more readings at each step, one wild reading among others that agree never changes the moment that I'm given.
+11. A run with one reading at each step behaves exactly as it did before runs could take more.
 
 ## Other rules
 - A plain wrap isn't a flux jump. A small step across the end of the range is unwrapped, and isn't flagged.
@@ -24,13 +26,17 @@
 - A scale may be negative, but has to be at least 1e-15 A·m² in size. A reading whose raw moment is beyond ±4 A·m² fails with `OutOfRange`.
 - A single call never retries. After a bad frame the driver goes on listening, so `:bad_reply` takes 2 seconds to arrive.
 - The wait for a reply also ends after `max_noise_bytes` of other bytes, which is 4096 unless it's set. A limit under 14 counts as 14, so that there's room for one late reply.
-- A call has no overall time limit, which is left to the caller's `tasks.within`. One stray byte every 1.9 seconds holds a request for 2 hours 10 minutes, and a run may make `retries` + 1 requests at each step.
+- A call has no overall time limit, which is left to the caller's `tasks.within`. One stray byte every 1.9 seconds holds a request for 2 hours 10 minutes, and a run may make `retries` + 1 requests for each reading.
 - A bare number that's added to a moment counts in units of 1e-15 A·m², so `moment - 1e-10` silently takes off 1e-25 A·m².
 
 ### Runs
-- The counts at step 5 are the drift. Step k loses k fifths of it, keeping fractions, and is then scaled, rounded to 1e-15 A·m² and turned back. The raw mean of the four is rounded with halves away from zero.
+- A run takes an odd number of readings at each step, from 1 to 99, and 1 unless it's told. Any other number is refused before anything is loaded or sent.
+- A step is loaded once, and its counts are the middle value of its readings, on each axis separately.
+- The middle of step 0 is the run's zero, for its later steps and for single readings afterwards. Until step 0 is complete, its first good reply stands as the zero.
+- Only the counts are put to the vote. Any reading that jumps or is out of range ends the run, even in step 0, and even if it would have been outvoted.
+- The counts of step 5 are the drift. Step k loses k fifths of it, keeping fractions, and is then scaled, rounded to 1e-15 A·m² and turned back. The raw mean of the four is rounded with halves away from zero.
 - As with a single reading, taking the holder off never fails, even if it leaves more than 4 A·m².
-- A step that runs out of retries fails with its last error. A failure to load is never retried, whatever its type.
+- Each reading has its own retries, and a request that fails isn't a reading. One that runs out of retries fails the run with its last error. A failure to load is never retried, whatever its type.
 - A deadline that ends a wait looks like silence, so the run fails with `:canceled` at its next request, or with that wait's own error if it has no retries left.
 - Drift over the limit on any axis fails a run, and drift of exactly the limit doesn't. If several things are wrong, the first of these is reported: out of range as read, a flux jump, too much drift, out of range as corrected.
 
