@@ -20,6 +20,8 @@ pub type Fault =
   | lost
   // The reply only comes once the next request has been sent.
   | late
+  // The frame is good, but its x, y and z counters are off by these many counts.
+  | off_by(Int, Int, Int)
 
 pub type FramePosition = Int where 0 <= it < 14
 pub type BitMask = u8 where it != 0
@@ -85,7 +87,8 @@ pub SimulatedMagnetometer is Serial {
 fn SimulatedMagnetometer.answer(edit self, sequence: u16) {
   @outgoing.append(replace(edit @held_back, []))
 
-  var frame = reply_frame(sequence, PerAxis { x: @shown(:x), y: @shown(:y), z: @shown(:z) })
+  shown = PerAxis { x: @shown(:x), y: @shown(:y), z: @shown(:z) }
+  var frame = reply_frame(sequence, shown)
   if @faults.pop_front() is some(fault) {
     match fault {
       :garbled(at, mask) => frame[at] ^= mask
@@ -93,6 +96,11 @@ fn SimulatedMagnetometer.answer(edit self, sequence: u16) {
       :noise(bytes) => @outgoing.extend(bytes)
       :lost => frame.clear()
       :late => swap(edit @held_back, edit frame)
+      :off_by(x, y, z) => frame = reply_frame(sequence, PerAxis {
+        x: shown.x +% u16.wrap(x),
+        y: shown.y +% u16.wrap(y),
+        z: shown.z +% u16.wrap(z),
+      })
     }
   }
 

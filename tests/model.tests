@@ -30,10 +30,10 @@ data Model {
 }
 
 // Takes in the movement since the last good reading, and returns the axes that jumped.
-fn Model.read(edit self) -> List<Axis> {
+fn Model.read(edit self, fault: Fault?) -> List<Axis> {
   var jumped = List<Axis>()
   for at, axis in Axis.all {
-    var change = @unseen[at]
+    var change = @unseen[at] + offset_of(fault)[at]
     while change >= 32_768 { change -= 65_536 }
     while change < -32_768 { change += 65_536 }
     @counts[at] += change
@@ -43,8 +43,18 @@ fn Model.read(edit self) -> List<Axis> {
     }
   }
 
-  @unseen = [0; 3]
+  @unseen = way_back(fault)
   jumped
+}
+
+// After a reply that was put off, the counters seem to move back.
+fn way_back(fault: Fault?) -> [Int; 3] {
+  [x, y, z] = offset_of(fault)
+  [-x, -y, -z]
+}
+
+fn offset_of(fault: Fault?) -> [Int; 3] {
+  if fault is some(:off_by(x, y, z)) { [x % 65_536, y % 65_536, z % 65_536] } else { [0; 3] }
 }
 
 fn Model.specimen(self) -> MagneticMoment {
@@ -66,12 +76,13 @@ fn Line.arrange(edit self, fault: Fault?) -> LineError? {
   if fault is some(spoiler) { Serial.spoil_reply(spoiler) }
 
   var reply = List<u8>()
-  for word in [0xa544, @sequence, @flux[0], @flux[1], @flux[2]] { reply.put_be16(u16.wrap(word)) }
+  for word in [0xa544, @sequence] { reply.put_be16(u16.wrap(word)) }
+  for at in 0..3 { reply.put_be16(u16.wrap(@flux[at] + offset_of(fault)[at])) }
   reply.put_be32(crc.crc32(0, reply))
   @sequence += 1
 
   sent: List<u8> = match fault {
-    none => reply
+    none | some(:off_by(_, _, _)) => reply
     some(:noise(bytes)) => bytes + reply
     some(:garbled(at, mask)) => reply[..at] + [reply[at] ^ mask] + reply[at + 1..]
     some(:byte_lost(at)) => reply[..at] + reply[at + 1..]
@@ -117,7 +128,7 @@ test "the driver agrees with the model" (limit: JumpLimit, first_sequence: u16, 
         }
 
         driver.zero()
-        model = Model { limit, holder: model.holder }
+        model = Model { limit, holder: model.holder, unseen: way_back(fault) }
       }
       :measure_holder(fault) => {
         if line.arrange(fault) is some(error) {
@@ -125,7 +136,7 @@ test "the driver agrees with the model" (limit: JumpLimit, first_sequence: u16, 
           continue
         }
 
-        _ = model.read()
+        _ = model.read(fault)
         if model.has_jumped {
           expect driver.measure_holder() fails FluxJump {}
         } else {
@@ -144,7 +155,7 @@ test "the driver agrees with the model" (limit: JumpLimit, first_sequence: u16, 
         }
 
         reading = driver.read()
-        jumped = model.read()
+        jumped = model.read(fault)
         expect Axis.all.filter(axis => reading.jumps.along(axis)) == jumped
         expect reading.is_flux_jump() == not jumped.is_empty()
         expect [reading.counts.x, reading.counts.y, reading.counts.z] == model.counts

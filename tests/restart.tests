@@ -44,6 +44,14 @@ fn arrange(trouble: Trouble?) {
   }
 }
 
+// What a step's own reply shows on x, counted from the first step and without wrapping.
+fn shown(flux: Int, trouble: Trouble?) -> Int {
+  if trouble is some(:spoiled(:off_by(x, _, _))) { flux + x % 65_536 } else { flux }
+}
+
+// The shortest way between what two replies show.
+fn change(from: Int, to: Int) -> Int { (to - from + 32_768).floor_mod(65_536) - 32_768 }
+
 // A step sends at most one request, so a driver that draws its step's number never meets an earlier
 // one's. That leaves out only the 1 in 65,536 chance that the protocol can't detect.
 fn start_driver(step_number: Int) -> Magnetometer {
@@ -53,7 +61,7 @@ fn start_driver(step_number: Int) -> Magnetometer {
 
 test "every zero and reading is fresh, whoever used the line before" (steps: List<Step>) {
   var driver = start_driver(0)
-  var zeroed_at: Int? = none
+  var last_shown: Int? = none, counts = 0
 
   for flux, step in steps + [:zero(none), :read(none)] {
     // The flux moves at each step, so no two replies show the same counters.
@@ -61,7 +69,7 @@ test "every zero and reading is fresh, whoever used the line before" (steps: Lis
     match step {
       :restart => {
         driver = start_driver(flux)
-        zeroed_at = none
+        last_shown = none
       }
       :zero(trouble) => {
         arrange(trouble)
@@ -70,17 +78,20 @@ test "every zero and reading is fresh, whoever used the line before" (steps: Lis
           continue
         }
 
-        zeroed_at = flux
+        last_shown = shown(flux, trouble)
+        counts = 0
       }
       :read(trouble) => {
-        start = zeroed_at else continue
+        earlier = last_shown else continue
         arrange(trouble)
         reading = driver.read() catch _ {
           expect trouble is not none
           continue
         }
 
-        expect reading.counts.x == flux - start
+        counts += change(earlier, shown(flux, trouble))
+        last_shown = shown(flux, trouble)
+        expect reading.counts.x == counts
       }
     }
   }

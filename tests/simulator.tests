@@ -106,6 +106,18 @@ test "faults spoil one reply each, in the order they were queued" {
   expect exchange(request()) == good
 }
 
+test "a reply that's put off is the good frame for those counters, and the next is back to normal" {
+  Serial.spoil_reply(:off_by(400, -3, 65_536 + 7))
+  wild = exchange(request())
+  expect exchange(request()) == reply()
+
+  Serial.shift_flux(:x, 400)
+  Serial.shift_flux(:y, -3)
+  Serial.shift_flux(:z, 7)
+  expect shown_counters() == [399, 65_533, 65_007]
+  expect exchange(request()) == wild
+}
+
 test "an unplugged line is closed both ways, even with a reply waiting" {
   expect Serial.write(request()) is :sent
   Serial.unplug()
