@@ -10,6 +10,7 @@ import ./core/moments
 import ./core/protocol { Counters }
 import ./core/runs
 import ./core/tracking { Track }
+import ./core/voting
 
 pub type Axis = axes.Axis
 pub type Turn = axes.Turn
@@ -23,6 +24,7 @@ pub type OutOfRange = moments.OutOfRange
 pub type Run = runs.Run
 pub type RunStep = runs.RunStep
 pub type TooMuchDrift = runs.TooMuchDrift
+pub type ReadingsPerStep = voting.ReadingsPerStep
 
 // The serial line to one instrument. The program opens the device and provides this port. Its
 // operations have no `reads` or `writes` verb, since only a fully trusted package may call those.
@@ -224,23 +226,25 @@ pub fn Magnetometer.set_holder(edit self, holder: MagneticMoment) fails OutOfRan
 }
 
 // Measures a specimen at four turns, between two readings of the empty chamber, and takes out the
-// drift. `load` is asked for each step in order, and returns once the chamber is ready. The first
-// step is a zero, so single readings can carry on afterwards. After silence, a bad reply or noise,
-// it sends a new request, up to `retries` times for each step.
+// drift. `load` is asked for each step in order, and returns once the chamber is ready. The step is
+// then read `readings` times, and its counts are their middle on each axis. The first step is a
+// zero, so single readings can carry on afterwards. After silence, a bad reply or noise, it sends a
+// new request, up to `retries` times for each reading.
 pub fn Magnetometer.run<E>(
   edit self,
   load: fn(RunStep) fails E,
   drift_limit: Size,
   retries: Size = default_retries,
+  readings: ReadingsPerStep = 1,
 ) -> Run fails E | LineError | OutOfRange | FluxJump | TooMuchDrift uses Serial {
   claim identical(@holder, old @holder)
   claim if succeeds {
     identical(result.holder, @holder) and @is_sound(result, drift_limit)
   }
 
-  claim poll.calls.size <= 6 * (retries + 1)
+  claim poll.calls.size <= 6 * readings * (retries + 1)
 
-  runs.from_counts(@take_steps(load, retries), drift_limit, @settings.scale, @holder)
+  runs.from_counts(@take_steps(load, retries, readings), drift_limit, @settings.scale, @holder)
 }
 
 // Runs the empty holder, with nothing taken off, and subtracts its mean from later runs and
@@ -250,6 +254,7 @@ pub fn Magnetometer.holder_run<E>(
   load: fn(RunStep) fails E,
   drift_limit: Size,
   retries: Size = default_retries,
+  readings: ReadingsPerStep = 1,
 ) -> ignorable Run fails E | LineError | OutOfRange | FluxJump | TooMuchDrift uses Serial {
   claim if fails { identical(@holder, old @holder) }
   claim if succeeds {
@@ -257,9 +262,9 @@ pub fn Magnetometer.holder_run<E>(
   }
 
   claim if succeeds { @is_sound(result, drift_limit) }
-  claim poll.calls.size <= 6 * (retries + 1)
+  claim poll.calls.size <= 6 * readings * (retries + 1)
 
-  counts = @take_steps(load, retries)
+  counts = @take_steps(load, retries, readings)
   run = runs.from_counts(counts, drift_limit, @settings.scale, MagneticMoment.zero())
   @holder = run.raw
   run
@@ -270,55 +275,76 @@ fn Magnetometer.take_steps<E>(
   edit self,
   load: fn(RunStep) fails E,
   retries: Size,
+  readings: ReadingsPerStep,
 ) -> [PerAxis<Int>; 5] fails E | LineError | OutOfRange | FluxJump {
   claim before poll(sequence, _) { sequence == u16.wrap(old @next_sequence + poll.calls.size) }
   claim @keeps_up_since(old self)
-  claim poll.calls.size <= 6 * (retries + 1)
+  claim poll.calls.size <= 6 * readings * (retries + 1)
   claim if succeeds { @is_clean_at(result[4]) and is_every_reading_clean() }
 
-  _ = @take_step(:empty_before, load, retries)
+  // Step 0 counts from its first reply, until its middle is known.
+  zero = @take_step(:empty_before, load, retries, readings)
+  track = @track else panic("a run starts with a zero")
+  @track = track.counted_from(zero)
   [
-    @take_step(:at_0, load, retries),
-    @take_step(:at_90, load, retries),
-    @take_step(:at_180, load, retries),
-    @take_step(:at_270, load, retries),
-    @take_step(:empty_after, load, retries),
+    @take_step(:at_0, load, retries, readings),
+    @take_step(:at_90, load, retries, readings),
+    @take_step(:at_180, load, retries, readings),
+    @take_step(:at_270, load, retries, readings),
+    @take_step(:empty_after, load, retries, readings),
   ]
 }
 
-// Loads the chamber once, and returns the counts since the run's zero.
+// Loads the chamber once, and returns the middle of its readings' counts.
 fn Magnetometer.take_step<E>(
   edit self,
   step: RunStep,
   load: fn(RunStep) fails E,
   retries: Size,
+  readings: ReadingsPerStep,
 ) -> PerAxis<Int> fails E | LineError | OutOfRange | FluxJump {
+  claim before poll(sequence, _) { sequence == u16.wrap(old @next_sequence + poll.calls.size) }
+  claim @keeps_up_since(old self)
+  claim poll.calls.size <= readings * (retries + 1)
+  claim if succeeds { @is_clean_at(result) and is_every_reading_clean() }
+
+  load(step)
+
+  var taken = List<PerAxis<Int>>()
+  for at in 0..readings {
+    taken.push(@take_reading(is_zero: step is :empty_before and at == 0, retries))
+  }
+
+  voting.middle(taken)
+}
+
+// Asks until there's a good reply or no retries are left, and returns the counts since the zero.
+fn Magnetometer.take_reading(edit self, is_zero: Bool, retries: Size) -> PerAxis<Int>
+    fails LineError | OutOfRange | FluxJump {
   claim before poll(sequence, _) { sequence == u16.wrap(old @next_sequence + poll.calls.size) }
   claim @keeps_up_since(old self)
   claim poll.calls.size <= retries + 1
   claim if succeeds { @is_clean_at(result) and is_every_reading_clean() }
 
-  load(step)
-
   // A caller's deadline looks like silence, but the next request then fails with :canceled.
   for _ in 0..retries {
     invariant Magnetometer.read never returned _
 
-    return @read_counts(step) catch LineError.no_reply | LineError.bad_reply
+    return @read_counts(is_zero) catch LineError.no_reply | LineError.bad_reply
         | LineError.too_much_noise {
       continue
     }
   }
 
-  @read_counts(step)
+  @read_counts(is_zero)
 }
 
-fn Magnetometer.read_counts(edit self, step: RunStep) -> PerAxis<Int>
+fn Magnetometer.read_counts(edit self, is_zero: Bool) -> PerAxis<Int>
     fails LineError | OutOfRange | FluxJump {
   claim if succeeds { @is_clean_at(result) and is_every_reading_clean() }
   claim if fails LineError(_) { Magnetometer.read never returned _ }
 
-  if step is :empty_before {
+  if is_zero {
     @zero()
     return PerAxis<Int>.same(0)
   }

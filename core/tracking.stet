@@ -72,6 +72,28 @@ pub fn Track.followed_by(self, counters: Counters, limit: JumpLimit) -> Track {
   }
 }
 
+// Moves the zero to where the counts were `zero`. The next change is still measured from the latest
+// counters.
+pub fn Track.counted_from(self, zero: PerAxis<Int>) -> Track {
+  claim every axis: Axis {
+    result.counts.along(axis) == @counts.along(axis) - zero.along(axis)
+  }
+
+  claim identical(result, Track { ..self, counts: result.counts })
+
+  counts = PerAxis {
+    x: since(@counts.x, zero.x),
+    y: since(@counts.y, zero.y),
+    z: since(@counts.z, zero.z),
+  }
+
+  Track { ..self, counts }
+}
+
+fn since(count: Int, zero: Int) -> Int {
+  count.checked_sub(zero) else panic("it takes 2^48 readings to overflow a count")
+}
+
 fn moved(count: Int, change: Change) -> Int {
   count.checked_add(change) else panic("it takes 2^48 readings to overflow a count")
 }

@@ -1,0 +1,171 @@
+// Runs that take several readings at each step. Moments are in units of 1e-12 A·m², which is one
+// count.
+
+import sim
+import tasks
+
+import ../magnetometer {
+  Change, Fault, FluxJump, MagneticMoment, Magnetometer, OutOfRange, PerAxis, RunStep, Scale,
+  Serial, Settings, TooMuchDrift, simulated_scale,
+}
+
+with magnetometer
+
+const drift_limit = 100
+const right = Fault.off_by(0, 0, 0)
+
+fn pico(x: F64, y: F64, z: F64) -> MagneticMoment {
+  MagneticMoment(x * 1e-12, y * 1e-12, z * 1e-12)
+}
+
+fn xyz(x: Int, y: Int, z: Int) -> PerAxis<Int> { PerAxis { x, y, z } }
+
+fn specimen() -> MagneticMoment { pico(20.0, 0.0, 0.0) }
+
+fn new_driver(scale: PerAxis<Scale> = simulated_scale) -> Magnetometer {
+  Magnetometer(Settings { scale, jump_limit: 10_000 })
+}
+
+// Loads a moment at each turn, and spoils the first replies of one step.
+type Script {
+  step: RunStep = :empty_before,
+  faults: List<Fault> = [],
+  moment: MagneticMoment = specimen(),
+  x_drift: Int = 0,
+  loadings: Int = 0,
+}
+
+fn Script.load(edit self, step: RunStep) {
+  @loadings += 1
+  if step.turn is some(turn) { Serial.insert(@moment, turn) } else { Serial.empty() }
+  Serial.shift_flux(:x, @x_drift)
+  if step == @step {
+    for fault in @faults { Serial.spoil_reply(fault) }
+  }
+}
+
+test "a wild reading is outvoted" {
+  var driver = new_driver(), script = Script { step: :at_0, faults: [right, :off_by(400, 0, 0)] }
+  run = driver.run(step => script.load(step), drift_limit, readings: 3)
+  expect run.moment == specimen() and run.positions == [specimen(); 4] and run.scatter == 0.0
+  expect Serial.write.calls.size == 18 and script.loadings == 6
+}
+
+test "unless it's told otherwise, a run reads once at each step, and believes it" {
+  var driver = new_driver(), script = Script { step: :at_0, faults: [:off_by(400, 0, 0)] }
+  run = driver.run(step => script.load(step), drift_limit)
+  expect run.moment == pico(120.0, 0.0, 0.0) and run.scatter.is_near(200e-12, 1e-24)
+  expect Serial.write.calls.size == 6
+}
+
+test "each axis is voted on by itself" {
+  faults: List<Fault> = [:off_by(1, 5, -3), :off_by(-1, 0, 7), :off_by(280, -2, 0)]
+  var driver = new_driver(), script = Script { step: :at_0, faults }
+  run = driver.run(step => script.load(step), drift_limit, readings: 3)
+  expect run.positions[0] == pico(21.0, 0.0, 0.0) and run.moment == pico(20.25, 0.0, 0.0)
+  expect run.scatter.is_near(0.5e-12, 1e-26)
+}
+
+test "a wild reading anywhere in step 0 doesn't become the zero" {
+  var driver = new_driver()
+  var script = Script { faults: List.filled(each(0..3), right) + [:off_by(0, 0, 400)] }
+  run = driver.run(step => script.load(step), drift_limit, readings: 3)
+  expect run.moment == specimen() and run.scatter == 0.0 and run.drift == xyz(0, 0, 0)
+  expect driver.read().counts == xyz(0, 0, 0)
+}
+
+test "a wild last reading isn't the drift, but the next change is measured from it" {
+  faults = [right, right, :off_by(500, 0, 0)]
+  var driver = new_driver(), script = Script { step: :empty_after, faults, x_drift: 5 }
+  run = driver.run(step => script.load(step), drift_limit, readings: 3)
+  expect run.moment == specimen() and run.drift == xyz(25, 0, 0)
+
+  reading = driver.read()
+  expect reading.counts == xyz(25, 0, 0)
+  expect reading.changes == PerAxis<Change> { x: -500, y: 0, z: 0 }
+}
+
+test "two wild readings of three are the drift" {
+  faults = [right, :off_by(500, 0, 0), :off_by(500, 0, 0)]
+  var driver = new_driver(), script = Script { step: :empty_after, faults, x_drift: 5 }
+  expect driver.run(step => script.load(step), drift_limit, readings: 3) fails TooMuchDrift {
+    drift: xyz(525, 0, 0),
+  }
+}
+
+test "a holder run outvotes two wild readings of five" {
+  holder = pico(40.0, 0.0, 10.0)
+  faults = [Fault.off_by(0, 300, 0), right, right, :off_by(0, 900, 0)]
+  var driver = new_driver(), script = Script { step: :at_180, faults, moment: holder }
+  run = driver.holder_run(step => script.load(step), drift_limit, readings: 5)
+  expect driver.holder == holder and run.scatter == 0.0 and Serial.write.calls.size == 30
+}
+
+test "each reading has its own retries" {
+  faults: List<Fault> = [:lost, :lost, right, :lost, :lost, right, :lost, :lost]
+  var driver = new_driver(), script = Script { step: :at_90, faults }
+  expect driver.run(step => script.load(step), drift_limit, readings: 3).moment == specimen()
+  expect Serial.write.calls.size == 24 and script.loadings == 6
+}
+
+test "one reading that runs out of retries fails the run" {
+  var driver = new_driver(), script = Script { step: :at_90, faults: [right, :lost, :lost, :lost] }
+  expect driver.run(step => script.load(step), drift_limit, readings: 3) fails :no_reply
+  expect Serial.write.calls.size == 10 and script.loadings == 3
+}
+
+test "after a failure in step 0, its first good reply stands as the zero" {
+  var driver = new_driver(), script = Script { faults: [:off_by(0, 0, 400), right, :lost] }
+  expect driver.run(step => script.load(step), drift_limit, retries: 0, readings: 3) fails :no_reply
+  expect Serial.write.calls.size == 3
+  expect driver.read().counts == xyz(0, 0, -400)
+}
+
+test "after a failure in step 1, the middle of step 0 is the zero" {
+  faults = [Fault.off_by(0, 0, 400), right, right, :lost]
+  var driver = new_driver(), script = Script { faults }
+  expect driver.run(step => script.load(step), drift_limit, retries: 0, readings: 3) fails :no_reply
+  expect driver.read().counts == xyz(20, 0, 0)
+}
+
+test "a reading that's wild enough to be a flux jump ends a run at once, at any step" {
+  wild_step = each(RunStep.all)
+  var driver = new_driver()
+  var script = Script { step: wild_step, faults: [right, :off_by(0, 0, 10_001)] }
+  expect driver.holder_run(step => script.load(step), drift_limit, readings: 3) fails FluxJump {}
+  expect Serial.write.calls.size == 3 * Int(wild_step) + 2
+  expect driver.holder == MagneticMoment.zero() and not driver.read().is_clean
+}
+
+test "so does one that's out of range" {
+  wild_step = each(RunStep.all)
+  var driver = new_driver(PerAxis<Scale>.same(0.1))
+  var script = Script { step: wild_step, faults: [right, :off_by(0, 0, 41)] }
+  expect driver.run(step => script.load(step), drift_limit, readings: 3) fails OutOfRange {}
+  expect Serial.write.calls.size == 3 * Int(wild_step) + 2
+}
+
+test "a run can take 99 readings at each step, and outvote 49" {
+  var driver = new_driver()
+  var script = Script { step: :at_0, faults: List.filled(each(0, 49), Fault.off_by(400, 0, 0)) }
+  expect driver.run(step => script.load(step), drift_limit, readings: 99).moment == specimen()
+  expect Serial.write.calls.size == 594 and script.loadings == 6
+}
+
+test "any other number of readings is refused before anything is loaded or sent" {
+  sim.allow_panics(1)
+  readings: Int = each(0, 2, 101, -1)
+  is_holder_run = each(false, true)
+  expect tasks.isolated(() => {
+    var driver = new_driver()
+    if is_holder_run {
+      driver.holder_run(_ => fail Loaded {}, drift_limit, readings: readings)
+    } else {
+      driver.run(_ => fail Loaded {}, drift_limit, readings: readings)
+    }
+  }) fails tasks.StopReport(_)
+
+  expect Serial.write never called
+}
+
+data Loaded {}
