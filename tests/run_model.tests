@@ -17,16 +17,22 @@ type Shift = Int where -1000 <= it <= 1000
 type FemtoPerCount = Int where -5000 <= it <= 5000 and it != 0
 type Retries = Int where 0 <= it <= 3
 type DriftLimit = Int where 0 <= it <= 5000
+type Readings = Int where 1 <= it <= 5 and it % 2 == 1
+type Offset = Int where -300 <= it <= 300
 type Trouble = lost | late | garbled
 type Troubles = List<Trouble> where it.size <= 3
 
+// What becomes of one reading's first replies, and how far off its good one is.
+data Attempts { troubles: Troubles = [], offset: [Offset; 3] = [0; 3] }
+
 data Plan {
   is_holder_run: Bool,
-  // How far the flux moves as each step is loaded, and what becomes of that step's first replies.
+  // How far the flux moves as each step is loaded, and what befalls that step's first readings.
   shifts: [[Shift; 3]; 6],
-  troubles: List<(RunStep, Troubles)>,
+  attempts: List<(RunStep, List<Attempts>)>,
   jump: (RunStep, Axis)?,
   retries: Retries,
+  readings: Readings,
   drift_limit: DriftLimit,
 }
 
@@ -36,20 +42,36 @@ fn Plan.shift(self, step: RunStep, axis: Axis) -> Int {
   if @jump == (step, axis) { jump_limit + 1 } else { @shifts[Int(step)][Int(axis)] }
 }
 
-// This leaves out any trouble that the run would give up before, which would spoil the next run.
-fn Plan.troubles_at(self, step: RunStep) -> List<Trouble> {
-  (_, troubles) = @troubles.first_where(((at, _)) => at == step) else return []
-  copy troubles.first_items(@retries + 1)
+fn Plan.attempts_at(self, step: RunStep, reading: Int) -> Attempts {
+  (_, attempts) = @attempts.first_where(((at, _)) => at == step) else return Attempts {}
+  attempts.get(reading) else Attempts {}
 }
 
-fn Plan.load(self, step: RunStep) {
+fn Plan.faults_at(self, step: RunStep) -> List<Fault> {
+  var faults = List<Fault>()
+  for reading in 0..@readings {
+    attempts = @attempts_at(step, reading)
+    for trouble in attempts.troubles {
+      faults.push(match trouble {
+        :lost => Fault.lost
+        :late => Fault.late
+        :garbled => Fault.garbled(5, 0x10)
+      })
+    }
+
+    [x, y, z] = attempts.offset
+    faults.push(:off_by(x, y, z))
+  }
+
+  faults
+}
+
+// This leaves out any fault after the run's last request, which would spoil the next run.
+fn Plan.load(self, step: RunStep, last_request: Int = Int.max_value()) {
   for axis in Axis.all { Serial.shift_flux(axis, @shift(step, axis)) }
-  for trouble in @troubles_at(step) {
-    Serial.spoil_reply(match trouble {
-      :lost => Fault.lost
-      :late => Fault.late
-      :garbled => Fault.garbled(5, 0x10)
-    })
+  faults = @faults_at(step)
+  for fault in faults[..min(faults.size, last_request - Serial.write.calls.size)] {
+    Serial.spoil_reply(fault)
   }
 }
 
@@ -57,7 +79,7 @@ type Outcome = line_failed(LineError) | jumped | drifted(Triple) | measured(List
 
 data Model { scale: Triple, requests: Int = 0, loadings: Int = 0, is_reply_overdue: Bool = false }
 
-// Sends one step's requests, and returns the last error if none of them is answered.
+// Sends one reading's requests, and returns the last error if none of them is answered.
 fn Model.ask(edit self, troubles: [Trouble], retries: Int) -> LineError? {
   for attempt, trouble in troubles {
     @requests += 1
@@ -74,18 +96,29 @@ fn Model.ask(edit self, troubles: [Trouble], retries: Int) -> LineError? {
 }
 
 fn Model.run(edit self, plan: Plan) -> Outcome {
-  var counts = List<Triple>(), flux: Triple = [0; 3]
+  var middles = List<Triple>(), flux: Triple = [0; 3], last_shown: Triple? = none
   for step in RunStep.all {
     @loadings += 1
-    if @ask(plan.troubles_at(step), plan.retries) is some(error) { return :line_failed(error) }
-    if step != :empty_before {
-      if Axis.all.any(axis => plan.shift(step, axis).abs() > jump_limit) { return :jumped }
-      for at, axis in Axis.all { flux[at] += plan.shift(step, axis) }
+    for at, axis in Axis.all { flux[at] += plan.shift(step, axis) }
+
+    var replies = List<Triple>()
+    for reading in 0..plan.readings {
+      attempts = plan.attempts_at(step, reading)
+      if @ask(attempts.troubles, plan.retries) is some(error) { return :line_failed(error) }
+      shown = triple(at => flux[at] + attempts.offset[at])
+      if last_shown is some(last)
+          and [0, 1, 2].any(at => (shown[at] - last[at]).abs() > jump_limit) {
+        return :jumped
+      }
+
+      last_shown = shown
+      replies.push(shown)
     }
 
-    counts.push(flux)
+    middles.push(triple(at => middle(replies.map(reply => reply[at]))))
   }
 
+  counts = middles.map(shown => triple(at => shown[at] - middles[0][at]))
   drift = counts[5]
   if drift.any(count => count.abs() > plan.drift_limit) { return :drifted(drift) }
 
@@ -104,6 +137,18 @@ fn Model.run(edit self, plan: Plan) -> Outcome {
   :measured(positions, drift)
 }
 
+fn triple(along: fn(Int) -> Int) -> Triple { [along(0), along(1), along(2)] }
+
+// Drops the highest and the lowest until one is left.
+fn middle(take values: List<Int>) -> Int {
+  while values.size > 1 {
+    _ = values.remove(values.find_max_by(value => value) else panic("there are three or more"))
+    _ = values.remove(values.find_min_by(value => value) else panic("there are two or more"))
+  }
+
+  values[0]
+}
+
 fn nearest(numerator: Int, denominator: Int) -> Int {
   numerator.mul_div(1, denominator, :half_up) else panic("the denominator isn't zero")
 }
@@ -114,17 +159,27 @@ fn moment_of(femto: [Int]) -> MagneticMoment {
 
 fn per_axis(counts: Triple) -> PerAxis<Int> { PerAxis { x: counts[0], y: counts[1], z: counts[2] } }
 
-fn carry_out(edit driver: Magnetometer, plan: Plan, edit loadings: Int) -> Run {
+fn carry_out(edit driver: Magnetometer, plan: Plan, last_request: Int, edit loadings: Int) -> Run {
   if plan.is_holder_run {
-    driver.holder_run(step => {
-      loadings += 1
-      plan.load(step)
-    }, plan.drift_limit, plan.retries)
+    driver.holder_run(
+      step => {
+        loadings += 1
+        plan.load(step, last_request)
+      },
+      plan.drift_limit,
+      plan.retries,
+      plan.readings,
+    )
   } else {
-    driver.run(step => {
-      loadings += 1
-      plan.load(step)
-    }, plan.drift_limit, plan.retries)
+    driver.run(
+      step => {
+        loadings += 1
+        plan.load(step, last_request)
+      },
+      plan.drift_limit,
+      plan.retries,
+      plan.readings,
+    )
   }
 }
 
@@ -140,18 +195,19 @@ test "runs agree with the model" (scale: [FemtoPerCount; 3], plans: Plans) {
   for plan in plans {
     match model.run(plan) {
       :line_failed(error) => {
-        expect carry_out(edit driver, plan, edit loadings) fails LineError(actual)
+        expect carry_out(edit driver, plan, model.requests, edit loadings) fails LineError(actual)
           and actual == error
       }
       :jumped => {
-        expect carry_out(edit driver, plan, edit loadings) fails FluxJump {}
+        expect carry_out(edit driver, plan, model.requests, edit loadings) fails FluxJump {}
       }
       :drifted(drift) => {
-        expect carry_out(edit driver, plan, edit loadings) fails TooMuchDrift(actual)
-          and actual.drift == per_axis(drift)
+        expect carry_out(edit driver, plan, model.requests, edit loadings) fails TooMuchDrift(
+          actual
+        ) and actual.drift == per_axis(drift)
       }
       :measured(positions, drift) => {
-        run = carry_out(edit driver, plan, edit loadings)
+        run = carry_out(edit driver, plan, model.requests, edit loadings)
         mean = [0, 1, 2].map(at => nearest(positions.sum(position => position[at]), 4))
         taken_off = if plan.is_holder_run { MagneticMoment.zero() } else { holder }
         expect run.raw == moment_of(mean) and run.holder == taken_off
@@ -177,6 +233,7 @@ test "steady drift changes nothing but the drift, on any scale" (
   weights: [Weight; 3],
   shifts: [[Shift; 3]; 6],
   steady: [Shift; 3],
+  readings: Readings,
 ) {
   // Halves of 1e-15 make ties for the rounding, and the others have digits to lose.
   scale = PerAxis<Scale> {
@@ -187,12 +244,25 @@ test "steady drift changes nothing but the drift, on any scale" (
 
   var driver = Magnetometer(Settings { scale, jump_limit: 2 * jump_limit })
   driver.set_holder(MagneticMoment(4e-11, -1.2e-11, 7e-12))
-  plan = Plan { is_holder_run: false, shifts, troubles: [], jump: none, retries: 0, drift_limit: 0 }
-  still = driver.run(step => plan.load(step), drift_limit: 10_000)
-  drifting = driver.run(step => {
-    plan.load(step)
-    for at, axis in Axis.all { Serial.shift_flux(axis, steady[at]) }
-  }, drift_limit: 10_000)
+  plan = Plan {
+    is_holder_run: false,
+    shifts,
+    attempts: [],
+    jump: none,
+    retries: 0,
+    readings,
+    drift_limit: 0,
+  }
+
+  still = driver.run(step => plan.load(step), drift_limit: 10_000, readings: readings)
+  drifting = driver.run(
+    step => {
+      plan.load(step)
+      for at, axis in Axis.all { Serial.shift_flux(axis, steady[at]) }
+    },
+    drift_limit: 10_000,
+    readings: readings,
+  )
 
   expect drifting.moment == still.moment and drifting.positions == still.positions
   expect drifting.scatter == still.scatter
