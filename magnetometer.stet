@@ -244,7 +244,7 @@ pub fn Magnetometer.run<E>(
 
   claim poll.calls.size <= 6 * readings * (retries + 1)
 
-  runs.from_counts(@take_steps(load, retries, readings), drift_limit, @settings.scale, @holder)
+  work_out(@take_steps(load, retries, readings), drift_limit, @settings, @holder)
 }
 
 // Runs the empty holder, with nothing taken off, and subtracts its mean from later runs and
@@ -265,8 +265,22 @@ pub fn Magnetometer.holder_run<E>(
   claim poll.calls.size <= 6 * readings * (retries + 1)
 
   counts = @take_steps(load, retries, readings)
-  run = runs.from_counts(counts, drift_limit, @settings.scale, MagneticMoment.zero())
+  run = work_out(counts, drift_limit, @settings, MagneticMoment.zero())
   @holder = run.raw
+  run
+}
+
+// A hidden turn of the counter is 65,536 counts of drift, so it's nearly always reported as that.
+fn work_out(
+  counts: [PerAxis<Int>; 5],
+  drift_limit: Size,
+  settings: Settings,
+  holder: MagneticMoment,
+) -> Run fails TooMuchDrift | OutOfRange | FluxJump {
+  proved require holder.is_whole()
+
+  run = runs.from_counts(counts, drift_limit, settings.scale, holder)
+  if voting.may_hide_turn(counts, settings.jump_limit) { fail FluxJump {} }
   run
 }
 

@@ -3,6 +3,7 @@
 must only panic explicitly
 
 import ./axes { PerAxis }
+import ./counter { JumpLimit }
 
 // How many readings a run takes at each step. It's odd, so that one of them is the middle.
 pub type ReadingsPerStep = Int where 1 <= it <= 99 and it % 2 == 1
@@ -22,4 +23,26 @@ fn middle_value(values: [Int]) -> Int {
   proved require values.size % 2 == 1
 
   values.sorted()[values.size / 2]
+}
+
+// Takes the counts of steps 1 to 5. A wild reading can be over half the range from its neighbor in
+// another step, and still look clean. The counts then go the wrong way round, and voting can't mend
+// that, but it leaves those two steps most of a turn apart.
+pub fn may_hide_turn(steps: [PerAxis<Int>; 5], limit: JumpLimit) -> Bool {
+  var last = PerAxis<Int>.same(0)
+  for next in steps {
+    if is_most_of_turn(last.x, next.x, limit)
+        or is_most_of_turn(last.y, next.y, limit)
+        or is_most_of_turn(last.z, next.z, limit) {
+      return true
+    }
+
+    last = next
+  }
+
+  false
+}
+
+fn is_most_of_turn(from: Int, to: Int, limit: JumpLimit) -> Bool {
+  (i128(to) - i128(from)).abs() >= counter.range - limit
 }

@@ -5,8 +5,8 @@ import sim
 import tasks
 
 import ../magnetometer {
-  Change, Fault, FluxJump, MagneticMoment, Magnetometer, OutOfRange, PerAxis, RunStep, Scale,
-  Serial, Settings, TooMuchDrift, simulated_scale,
+  Change, Fault, FluxJump, JumpLimit, MagneticMoment, Magnetometer, OutOfRange, PerAxis, RunStep,
+  Scale, Serial, Settings, TooMuchDrift, simulated_scale,
 }
 
 with magnetometer
@@ -143,6 +143,54 @@ test "so does one that's out of range" {
   var script = Script { step: wild_step, faults: [right, :off_by(0, 0, 41)] }
   expect driver.run(step => script.load(step), drift_limit, readings: 3) fails OutOfRange {}
   expect Serial.write.calls.size == 3 * Int(wild_step) + 2
+}
+
+test "one wild reading of any size gives the same moment or none" (
+  jump_limit: JumpLimit,
+  counts: [i16; 3],
+  wild_step: RunStep,
+  wild_at: u8,
+  wild: [i16; 3],
+  has_five: Bool,
+) {
+  readings = if has_five { 5 } else { 3 }
+  moment = pico(F64(counts[0]), F64(counts[1]), F64(counts[2]))
+  var driver = Magnetometer(Settings { scale: simulated_scale, jump_limit })
+  var script = Script { moment }
+  steady = driver.run(step => script.load(step), 1 << 56, readings: readings) catch FluxJump {
+    return
+  }
+
+  faults = List.filled(wild_at % readings, right) + [:off_by(wild[0], wild[1], wild[2])]
+  script = Script { step: wild_step, faults, moment }
+  run = driver.run(step => script.load(step), 1 << 56, readings: readings) catch FluxJump { return }
+  expect run == steady
+}
+
+test "a wild reading that sends the counts the wrong way round gives no moment and no holder" {
+  // Going to 40,000 looks like a clean -25,536, and the next two readings then count -40,536.
+  sign = each(1, -1)
+  var driver = Magnetometer(Settings { scale: simulated_scale, jump_limit: 30_000 })
+  moment = pico(0.0, 0.0, F64(sign * 25_000))
+  var script = Script { step: :at_0, faults: [:off_by(0, 0, sign * 15_000)], moment }
+  expect driver.run(step => script.load(step), 1 << 56, readings: 3) fails FluxJump {}
+  expect driver.holder_run(step => script.load(step), 1 << 56, readings: 3) fails FluxJump {}
+  expect driver.holder == MagneticMoment.zero()
+
+  expect driver.run(step => script.load(step), drift_limit, readings: 3) fails TooMuchDrift(error)
+    and error.drift == xyz(0, 0, -sign * 65_536)
+}
+
+test "a jump is judged from reading to reading, so two steps may be further apart than the limit" {
+  moment = pico(0.0, 0.0, 18_000.0)
+  var driver = new_driver(), script = Script { moment }
+  run = driver.run(step => {
+    script.load(step)
+    if step is :at_0 { Serial.spoil_reply(:off_by(0, 0, -9000)) }
+    if step is :empty_after { Serial.spoil_reply(:off_by(0, 0, 9000)) }
+  }, drift_limit, readings: 3)
+
+  expect run.moment == moment
 }
 
 test "a run can take 99 readings at each step, and outvote 49" {
