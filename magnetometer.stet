@@ -239,7 +239,7 @@ pub fn Magnetometer.run<E>(
 ) -> Run fails E | LineError | OutOfRange | FluxJump | TooMuchDrift uses Serial {
   claim identical(@holder, old @holder)
   claim if succeeds {
-    identical(result.holder, @holder) and @is_sound(result, drift_limit)
+    identical(result.holder, @holder) and @is_sound(result, drift_limit, readings)
   }
 
   claim poll.calls.size <= 6 * readings * (retries + 1)
@@ -261,7 +261,7 @@ pub fn Magnetometer.holder_run<E>(
     identical(@holder, result.raw) and result.holder == MagneticMoment.zero()
   }
 
-  claim if succeeds { @is_sound(result, drift_limit) }
+  claim if succeeds { @is_sound(result, drift_limit, readings) }
   claim poll.calls.size <= 6 * readings * (retries + 1)
 
   counts = @take_steps(load, retries, readings)
@@ -294,19 +294,24 @@ fn Magnetometer.take_steps<E>(
   claim before poll(sequence, _) { sequence == u16.wrap(old @next_sequence + poll.calls.size) }
   claim @keeps_up_since(old self)
   claim poll.calls.size <= 6 * readings * (retries + 1)
-  claim if succeeds { @is_clean_at(result[4]) and is_every_reading_clean() }
+  claim if succeeds {
+    @has_ended_at(result[4], readings) and is_every_reading_clean()
+  }
 
   // Step 0 counts from its first reply, until its middle is known.
   zero = @take_step(:empty_before, load, retries, readings)
   track = @track else panic("a run starts with a zero")
   @track = track.counted_from(zero)
-  [
-    @take_step(:at_0, load, retries, readings),
-    @take_step(:at_90, load, retries, readings),
-    @take_step(:at_180, load, retries, readings),
-    @take_step(:at_270, load, retries, readings),
-    @take_step(:empty_after, load, retries, readings),
-  ]
+
+  var counts = [PerAxis<Int>.same(0); 5]
+  for at in 0..5 {
+    invariant @keeps_up_since(old self) and poll.calls.size <= (at + 1) * readings * (retries + 1)
+    invariant is_every_reading_clean() and if at == 5 { @has_ended_at(counts[4], readings) }
+
+    counts[at] = @take_step(RunStep.all[at + 1], load, retries, readings)
+  }
+
+  counts
 }
 
 // Loads the chamber once, and returns the middle of its readings' counts.
@@ -320,12 +325,24 @@ fn Magnetometer.take_step<E>(
   claim before poll(sequence, _) { sequence == u16.wrap(old @next_sequence + poll.calls.size) }
   claim @keeps_up_since(old self)
   claim poll.calls.size <= readings * (retries + 1)
-  claim if succeeds { @is_clean_at(result) and is_every_reading_clean() }
+  claim if succeeds {
+    @is_clean_after(result, readings) and is_every_reading_clean()
+  }
+
+  claim if succeeds {
+    Magnetometer.take_reading.calls.size == readings
+      and voting.is_middle(result, counts_of(Magnetometer.take_reading.calls))
+  }
 
   load(step)
 
   var taken = List<PerAxis<Int>>()
   for at in 0..readings {
+    invariant taken.size == at and Magnetometer.take_reading.calls.size == at
+    invariant taken == counts_of(Magnetometer.take_reading.calls)
+    invariant @keeps_up_since(old self) and poll.calls.size <= at * (retries + 1)
+    invariant is_every_reading_clean() and if at > 0 { @is_clean_at(taken[at - 1]) }
+
     taken.push(@take_reading(is_zero: step is :empty_before and at == 0, retries))
   }
 
@@ -496,10 +513,28 @@ spec fn Magnetometer.keeps_up_since(self, start: Magnetometer) -> Bool {
     and if last poll returned counters { @track is some(track) and track.counters == counters }
 }
 
-// Whether no reading jumped, and the run's drift is the driver's latest counts and within the
-// limit.
-spec fn Magnetometer.is_sound(self, run: Run, drift_limit: Int) -> Bool {
-  is_every_reading_clean() and @is_clean_at(run.drift) and runs.is_within(run.drift, drift_limit)
+// Whether no reading jumped, and the run's drift is its last step's counts and within the limit.
+spec fn Magnetometer.is_sound(self, run: Run, drift_limit: Int, readings: Int) -> Bool {
+  is_every_reading_clean()
+    and @has_ended_at(run.drift, readings)
+    and runs.is_within(run.drift, drift_limit)
+}
+
+spec fn Magnetometer.has_ended_at(self, drift: PerAxis<Int>, readings: Int) -> Bool {
+  @is_clean_after(drift, readings)
+    and last Magnetometer.take_step(step: step) returned counts
+    and step is :empty_after
+    and counts == drift
+}
+
+// A step's counts are only sure to be the driver's latest if it had a single reading.
+spec fn Magnetometer.is_clean_after(self, counts: PerAxis<Int>, readings: Int) -> Bool {
+  @track is some(track) and track.is_clean and (readings > 1 or track.counts == counts)
+}
+
+// The counts of the readings that these calls took, in order.
+spec fn counts_of(calls: [CallOf<Magnetometer.take_reading>]) -> [PerAxis<Int>] {
+  calls.filter_map(call => call.result)
 }
 
 spec fn Magnetometer.is_clean_at(self, counts: PerAxis<Int>) -> Bool {

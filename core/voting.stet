@@ -12,6 +12,8 @@ pub type ReadingsPerStep = Int where 1 <= it <= 99 and it % 2 == 1
 pub fn middle(readings: [PerAxis<Int>]) -> PerAxis<Int> {
   proved require readings.size % 2 == 1
 
+  claim is_middle(result, readings)
+
   PerAxis {
     x: middle_value(readings.map(counts => counts.x)),
     y: middle_value(readings.map(counts => counts.y)),
@@ -21,6 +23,8 @@ pub fn middle(readings: [PerAxis<Int>]) -> PerAxis<Int> {
 
 fn middle_value(values: [Int]) -> Int {
   proved require values.size % 2 == 1
+
+  claim is_middle_value(result, values)
 
   values.sorted()[values.size / 2]
 }
@@ -45,4 +49,25 @@ pub fn may_hide_turn(steps: [PerAxis<Int>; 5], limit: JumpLimit) -> Bool {
 
 fn is_most_of_turn(from: Int, to: Int, limit: JumpLimit) -> Bool {
   (i128(to) - i128(from)).abs() >= counter.range - limit
+}
+
+pub spec fn is_middle(counts: PerAxis<Int>, readings: [PerAxis<Int>]) -> Bool {
+  is_middle_value(counts.x, readings.map(reading => reading.x))
+    and is_middle_value(counts.y, readings.map(reading => reading.y))
+    and is_middle_value(counts.z, readings.map(reading => reading.z))
+}
+
+// Whether it's one of the values, with under half of them on each side of it.
+spec fn is_middle_value(value: Int, values: [Int]) -> Bool {
+  values.has(value)
+    and 2 * values.count(other => other < value) < values.size
+    and 2 * values.count(other => other > value) < values.size
+}
+
+// However wild the rest are, what most of the readings agree on is their middle.
+pub proof fn majority_wins(readings: [PerAxis<Int>], counts: PerAxis<Int>, agreed: PerAxis<Int>) {
+  require is_middle(counts, readings)
+  require 2 * readings.count(reading => reading == agreed) > readings.size
+
+  claim counts == agreed
 }
