@@ -279,6 +279,9 @@ fn work_out(
 ) -> Run fails TooMuchDrift | OutOfRange | FluxJump {
   proved require holder.is_whole()
 
+  claim if succeeds { not voting.may_hide_turn(counts, settings.jump_limit) }
+  claim if fails FluxJump(_) { voting.may_hide_turn(counts, settings.jump_limit) }
+
   run = runs.from_counts(counts, drift_limit, settings.scale, holder)
   if voting.may_hide_turn(counts, settings.jump_limit) { fail FluxJump {} }
   run

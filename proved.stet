@@ -6,6 +6,7 @@ import ./core/moments { MagneticMoment, Scale }
 import ./core/protocol { Counters }
 import ./core/runs
 import ./core/tracking { Track }
+import ./core/voting
 
 // Tracks the true flux along a path, seeing only the wrapped counters. As long as each step is
 // physically possible, the counts never drift and there's never a false alarm.
@@ -45,6 +46,28 @@ pub proof fn steady_drift_cancels(
       and identical(moving.moment, still.moment)
       and identical(moving.positions, still.positions)
       and identical(moving.scatter, still.scatter)
+  }
+}
+
+// Wild readings can leave a step's counts whole turns of the counter from the truth. If the true
+// steps were physically possible, that's caught, and there's never a false alarm.
+pub proof fn hidden_turn_is_caught(
+  counts: [PerAxis<Int>; 5],
+  truth: [PerAxis<Int>; 5],
+  limit: JumpLimit,
+) {
+  require is_possible(PerAxis<Int>.same(0), truth[0], limit)
+  require every at in 1..5 { is_possible(truth[at - 1], truth[at], limit) }
+  require every at in 0..5 { wrapped(counts[at]) == wrapped(truth[at]) }
+
+  claim voting.may_hide_turn(counts, limit) == (counts != truth)
+
+  if not voting.may_hide_turn(counts, limit) {
+    prove counts[0] == truth[0]
+    prove counts[1] == truth[1]
+    prove counts[2] == truth[2]
+    prove counts[3] == truth[3]
+    prove counts[4] == truth[4]
   }
 }
 

@@ -33,18 +33,17 @@ fn middle_value(values: [Int]) -> Int {
 // another step, and still look clean. The counts then go the wrong way round, and voting can't mend
 // that, but it leaves those two steps most of a turn apart.
 pub fn may_hide_turn(steps: [PerAxis<Int>; 5], limit: JumpLimit) -> Bool {
-  var last = PerAxis<Int>.same(0)
-  for next in steps {
-    if is_most_of_turn(last.x, next.x, limit)
-        or is_most_of_turn(last.y, next.y, limit)
-        or is_most_of_turn(last.z, next.z, limit) {
-      return true
-    }
+  are_turn_apart(PerAxis<Int>.same(0), steps[0], limit)
+    or are_turn_apart(steps[0], steps[1], limit)
+    or are_turn_apart(steps[1], steps[2], limit)
+    or are_turn_apart(steps[2], steps[3], limit)
+    or are_turn_apart(steps[3], steps[4], limit)
+}
 
-    last = next
-  }
-
-  false
+fn are_turn_apart(from: PerAxis<Int>, to: PerAxis<Int>, limit: JumpLimit) -> Bool {
+  is_most_of_turn(from.x, to.x, limit)
+    or is_most_of_turn(from.y, to.y, limit)
+    or is_most_of_turn(from.z, to.z, limit)
 }
 
 fn is_most_of_turn(from: Int, to: Int, limit: JumpLimit) -> Bool {
