@@ -62,6 +62,7 @@ pub proof fn hidden_turn_is_caught(
 
   claim voting.may_hide_turn(counts, limit) == (counts != truth)
 
+  // Each step starts from the truth, so the first to be a turn out would be most of a turn long.
   if not voting.may_hide_turn(counts, limit) {
     prove counts[0] == truth[0]
     prove counts[1] == truth[1]
