@@ -287,6 +287,7 @@ test "the largest steps, drift and limits are worked out exactly" {
     },
     drift_limit: 1 << 56,
     retries: 1 << 56,
+    readings: each(1, 99),
   )
   expect run.drift == PerAxis { x: 163_835, y: -163_835, z: 98_301 }
   expect run.moment == MagneticMoment(0.0, 0.0, 0.65534)
