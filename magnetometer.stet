@@ -243,6 +243,7 @@ pub fn Magnetometer.run<E>(
   }
 
   claim poll.calls.size <= 6 * readings * (retries + 1)
+  claim if succeeds { Magnetometer.take_reading.calls.size == 6 * readings }
 
   work_out(@take_steps(load, retries, readings), drift_limit, @settings, @holder)
 }
@@ -263,6 +264,7 @@ pub fn Magnetometer.holder_run<E>(
 
   claim if succeeds { @is_sound(result, drift_limit, readings) }
   claim poll.calls.size <= 6 * readings * (retries + 1)
+  claim if succeeds { Magnetometer.take_reading.calls.size == 6 * readings }
 
   counts = @take_steps(load, retries, readings)
   run = work_out(counts, drift_limit, @settings, MagneticMoment.zero())
@@ -297,6 +299,7 @@ fn Magnetometer.take_steps<E>(
   claim before poll(sequence, _) { sequence == u16.wrap(old @next_sequence + poll.calls.size) }
   claim @keeps_up_since(old self)
   claim poll.calls.size <= 6 * readings * (retries + 1)
+  claim if succeeds { Magnetometer.take_reading.calls.size == 6 * readings }
   claim if succeeds {
     @has_ended_at(result[4], readings) and is_every_reading_clean()
   }
@@ -309,6 +312,7 @@ fn Magnetometer.take_steps<E>(
   var counts = [PerAxis<Int>.same(0); 5]
   for at in 0..5 {
     invariant @keeps_up_since(old self) and poll.calls.size <= (at + 1) * readings * (retries + 1)
+    invariant Magnetometer.take_reading.calls.size == (at + 1) * readings
     invariant is_every_reading_clean() and if at == 5 { @has_ended_at(counts[4], readings) }
 
     counts[at] = @take_step(RunStep.all[at + 1], load, retries, readings)
