@@ -30,10 +30,7 @@
 - A bare number that's added to a moment counts in units of 1e-15 A·m², so `moment - 1e-10` silently takes off 1e-25 A·m².
 
 ### Runs
-- A run takes an odd number of readings at each step, from 1 to 99, and 1 unless it's told. Any other number is refused before anything is loaded or sent.
-- A step is loaded once, and its counts are the middle value of its readings, on each axis separately.
-- The middle of step 0 is the run's zero, for its later steps and for single readings afterwards. Until step 0 is complete, its first good reply stands as the zero.
-- Only the counts are put to the vote. Any reading that jumps or is out of range ends the run, even in step 0, and even if it would have been outvoted.
+- Step 0's later readings count from its first good reply until the step is complete, and end the run if they jump or are out of range, as any other does.
 - A jump is judged from each reading to the next, and not between the steps' middles. So a wild reading that falls partway can split a step that's over the limit into two that aren't.
 - The counts of step 5 are the drift. Step k loses k fifths of it, keeping fractions, and is then scaled, rounded to 1e-15 A·m² and turned back. The raw mean of the four is rounded with halves away from zero.
 - As with a single reading, taking the holder off never fails, even if it leaves more than 4 A·m².
