@@ -22,8 +22,13 @@ fn xyz(x: Int, y: Int, z: Int) -> PerAxis<Int> { PerAxis { x, y, z } }
 
 fn specimen() -> MagneticMoment { pico(20.0, 0.0, 0.0) }
 
-fn new_driver(scale: PerAxis<Scale> = simulated_scale) -> Magnetometer {
-  Magnetometer(Settings { scale, jump_limit: 10_000 })
+fn on_z(counts: Int) -> MagneticMoment { pico(0.0, 0.0, F64(counts)) }
+
+fn new_driver(
+  scale: PerAxis<Scale> = simulated_scale,
+  jump_limit: JumpLimit = 10_000,
+) -> Magnetometer {
+  Magnetometer(Settings { scale, jump_limit })
 }
 
 // Loads a moment at each turn, and spoils the first replies of one step.
@@ -191,6 +196,68 @@ test "a jump is judged from reading to reading, so two steps may be further apar
   }, drift_limit, readings: 3)
 
   expect run.moment == moment
+}
+
+test "a jump that a wild reading splits in two doesn't get into the holder" {
+  (offset, requests) = each((-400, 9), (0, 7))
+  var driver = new_driver(jump_limit: 1000)
+  var script = Script { step: :at_90, faults: [:off_by(0, 0, offset)] }
+  expect driver.holder_run(step => {
+    script.load(step)
+    if step is :at_90 { Serial.shift_flux(:z, 1200) }
+  }, drift_limit: 1500, readings: 3) fails FluxJump {}
+
+  expect Serial.write.calls.size == requests and script.loadings == 3
+  expect driver.holder == MagneticMoment.zero()
+  expect driver.read().moment() fails FluxJump {}
+}
+
+test "a hidden turn ends a run at once, and nothing is clean until the next zero" {
+  var driver = new_driver(jump_limit: 30_000)
+  var script = Script { step: :at_0, faults: [:off_by(0, 0, 15_000)], moment: on_z(25_000) }
+  any_drift_limit = each(100, 100_000)
+  expect driver.run(step => script.load(step), any_drift_limit, readings: 3) fails FluxJump {}
+  expect Serial.write.calls.size == 6 and script.loadings == 2
+
+  Serial.empty()
+  reading = driver.read()
+  expect reading.counts == xyz(0, 0, -65_536)
+  expect reading.changes == PerAxis<Change> { x: 0, y: 0, z: -25_000 }
+  expect not reading.is_flux_jump() and not reading.is_clean
+  expect reading.moment() fails FluxJump {}
+  expect driver.measure_holder() fails FluxJump {}
+  expect driver.holder == MagneticMoment.zero()
+
+  driver.zero()
+  expect driver.read().moment() == MagneticMoment.zero()
+}
+
+// Each step of 1,000 or so into or out of the chamber is read as two smaller ones.
+fn Script.load_with_split_ends(edit self, step: RunStep) {
+  @load(step)
+  if step is :at_0 { Serial.spoil_reply(:off_by(0, 0, -400)) }
+  if step is :empty_after { Serial.spoil_reply(:off_by(0, 0, 400)) }
+}
+
+test "a step may be exactly the jump limit from the one before, and no further" {
+  var driver = new_driver(jump_limit: 1000), script = Script { moment: on_z(1000) }
+  run = driver.run(step => script.load_with_split_ends(step), drift_limit, readings: 3)
+  expect run.moment == on_z(1000) and run.scatter == 0.0 and Serial.write.calls.size == 18
+
+  script = Script { moment: on_z(1001) }
+  expect driver.run(
+    step => script.load_with_split_ends(step),
+    drift_limit,
+    readings: 3,
+  ) fails FluxJump {}
+  expect Serial.write.calls.size == 18 + 6 and script.loadings == 2
+}
+
+test "a wild reading may be over the jump limit from the step before, and still be outvoted" {
+  var driver = new_driver()
+  var script = Script { step: :at_0, faults: [right, :off_by(0, 0, 2000)], moment: on_z(9000) }
+  run = driver.run(step => script.load(step), drift_limit, readings: 3)
+  expect run.moment == on_z(9000) and run.scatter == 0.0
 }
 
 test "a run can take 99 readings at each step, and outvote 49" {
