@@ -520,11 +520,21 @@ spec fn Magnetometer.keeps_up_since(self, start: Magnetometer) -> Bool {
     and if last poll returned counters { @track is some(track) and track.counters == counters }
 }
 
-// Whether no reading jumped, and the run's drift is its last step's counts and within the limit.
+// Whether no reading or step jumped, and the run's drift is its last step's counts and within the
+// limit.
 spec fn Magnetometer.is_sound(self, run: Run, drift_limit: Int, readings: Int) -> Bool {
   is_every_reading_clean()
+    and last Magnetometer.take_steps returned counts
+    and has_no_leap(counts, @settings.jump_limit)
     and @has_ended_at(run.drift, readings)
     and runs.is_within(run.drift, drift_limit)
+}
+
+// Takes the counts of the steps after step 0, whose own are zero.
+spec fn has_no_leap(steps: [PerAxis<Int>], limit: Int) -> Bool {
+  every at in 0..steps.size {
+    tracking.is_possible(steps.get(at - 1) else PerAxis<Int>.same(0), steps[at], limit)
+  }
 }
 
 spec fn Magnetometer.has_ended_at(self, drift: PerAxis<Int>, readings: Int) -> Bool {

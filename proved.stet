@@ -5,7 +5,7 @@ import ./core/counter { JumpLimit }
 import ./core/moments { MagneticMoment, Scale }
 import ./core/protocol { Counters }
 import ./core/runs
-import ./core/tracking { Track }
+import ./core/tracking { Track, is_possible }
 import ./core/voting
 
 // Tracks the true flux along a path, seeing only the wrapped counters. As long as each step is
@@ -89,12 +89,6 @@ fn wrapped(flux: PerAxis<Int>) -> Counters {
 
 spec fn position(start: PerAxis<Int>, path: [PerAxis<Int>], steps: Int) -> PerAxis<Int> {
   path.get(steps - 1) else start
-}
-
-spec fn is_possible(from: PerAxis<Int>, to: PerAxis<Int>, limit: Int) -> Bool {
-  (to.x - from.x).abs() <= limit
-    and (to.y - from.y).abs() <= limit
-    and (to.z - from.z).abs() <= limit
 }
 
 spec fn measures(track: Track, start: PerAxis<Int>, flux: PerAxis<Int>) -> Bool {

@@ -97,3 +97,10 @@ fn since(count: Int, zero: Int) -> Int {
 fn moved(count: Int, change: Change) -> Int {
   count.checked_add(change) else panic("it takes 2^48 readings to overflow a count")
 }
+
+// Whether the flux could really have moved that far, with no jump.
+pub spec fn is_possible(from: PerAxis<Int>, to: PerAxis<Int>, limit: Int) -> Bool {
+  (to.x - from.x).abs() <= limit
+    and (to.y - from.y).abs() <= limit
+    and (to.z - from.z).abs() <= limit
+}

@@ -5,8 +5,8 @@ import sim
 import tasks
 
 import ../magnetometer {
-  Change, Fault, FluxJump, JumpLimit, MagneticMoment, Magnetometer, OutOfRange, PerAxis, RunStep,
-  Scale, Serial, Settings, TooMuchDrift, simulated_scale,
+  Axis, Change, Fault, FluxJump, JumpLimit, MagneticMoment, Magnetometer, OutOfRange, PerAxis,
+  RunStep, Scale, Serial, Settings, TooMuchDrift, simulated_scale,
 }
 
 with magnetometer
@@ -258,6 +258,42 @@ test "a wild reading may be over the jump limit from the step before, and still 
   var script = Script { step: :at_0, faults: [right, :off_by(0, 0, 2000)], moment: on_z(9000) }
   run = driver.run(step => script.load(step), drift_limit, readings: 3)
   expect run.moment == on_z(9000) and run.scatter == 0.0
+}
+
+fn off_along(axis: Axis, counts: Int) -> Fault {
+  match axis {
+    :x => :off_by(counts, 0, 0)
+    :y => :off_by(0, counts, 0)
+    :z => :off_by(0, 0, counts)
+  }
+}
+
+type LaterStep = RunStep where it != :empty_before
+
+test "no wild reading hides a leap from one step to the next, in the run or after it" (
+  jump_limit: JumpLimit,
+  axis: Axis,
+  leap_step: LaterStep,
+  leap: i16,
+  wild: i16,
+  has_five: Bool,
+) {
+  if Int(leap).abs() <= jump_limit { return }
+
+  // Half of the leap is the likeliest to hide it, just before it or just after.
+  readings = if has_five { 5 } else { 3 }
+  offset = each(Int(wild), leap / 2, -(leap / 2))
+  faults = List.filled(each(0..6 * readings), right) + [off_along(axis, offset)]
+  var driver = new_driver(jump_limit: jump_limit)
+  var script = Script { faults, moment: MagneticMoment.zero() }
+  expect driver.holder_run(step => {
+    script.load(step)
+    if step == leap_step { Serial.shift_flux(axis, leap) }
+  }, 1 << 56, readings: readings) fails FluxJump {}
+
+  expect script.loadings <= Int(leap_step) + 1
+  expect driver.read().moment() fails FluxJump {}
+  expect driver.measure_holder() fails FluxJump {}
 }
 
 test "a run can take 99 readings at each step, and outvote 49" {
