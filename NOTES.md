@@ -1,7 +1,7 @@
 # Notes
 
 ## Open questions about the spec
-- **Is `FluxJump` the right answer when a wild reading hides a turn of the counter?** With a jump limit of 30,000, a step of 25,000 whose first reading is 15,000 out reads as a clean -25,536, and its middle is -40,536. That shows as 65,536 counts of drift, but a drift limit that allowed it would let a wrong moment through, against rule 10. So a run that would otherwise succeed fails with `FluxJump` if two steps in a row are 65,536 less the jump limit apart, or more. One wild reading can only do that with a jump limit of 21,846 or more. No reading is flagged, so single readings afterwards are clean, and a whole turn out until the next zero.
+None.
 
 ## What must always hold
 1. A counter that wraps never distorts my measurement: the change between two counts is the one whose absolute value is smallest, modulo the counter's range.
@@ -15,6 +15,7 @@
 9. Adding the holder back to a run's moment gives exactly its raw mean.
 10. With three or more readings at each step, one wild reading among others that agree never changes the moment that I'm given.
 11. A run with one reading at each step behaves exactly as it did before runs could take more.
+12. With three or more readings at each step, one wild reading never hides a leap of more than my jump limit from one step to the next.
 
 ## Other rules
 - A plain wrap isn't a flux jump. A small step across the end of the range is unwrapped, and isn't flagged.
@@ -31,12 +32,11 @@
 
 ### Runs
 - Step 0's later readings count from its first good reply until the step is complete, and end the run if they jump or are out of range, as any other does.
-- A jump is judged from each reading to the next, and not between the steps' middles. So a wild reading that falls partway can split a step that's over the limit into two that aren't.
 - The counts of step 5 are the drift. Step k loses k fifths of it, keeping fractions, and is then scaled, rounded to 1e-15 A·m² and turned back. The raw mean of the four is rounded with halves away from zero.
 - As with a single reading, taking the holder off never fails, even if it leaves more than 4 A·m².
 - Each reading has its own retries, and a request that fails isn't a reading. One that runs out of retries fails the run with its last error. A failure to load is never retried, whatever its type.
 - A deadline that ends a wait looks like silence, so the run fails with `:canceled` at its next request, or with that wait's own error if it has no retries left.
-- Drift over the limit on any axis fails a run, and drift of exactly the limit doesn't. If several things are wrong, the first of these is reported: out of range as read, a flux jump, too much drift, out of range as corrected, a hidden turn (see above).
+- Drift over the limit on any axis fails a run, and drift of exactly the limit doesn't. If several things are wrong, the first of these is reported: out of range as read, a flux jump, too much drift, out of range as corrected.
 
 ### Direction
 - A vertical moment's declination is 0, and so is one that would round to 360.

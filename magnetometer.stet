@@ -227,9 +227,10 @@ pub fn Magnetometer.set_holder(edit self, holder: MagneticMoment) fails OutOfRan
 
 // Measures a specimen at four turns, between two readings of the empty chamber, and takes out the
 // drift. `load` is asked for each step in order, and returns once the chamber is ready. The step is
-// then read `readings` times, and its counts are their middle on each axis. The first step is a
-// zero, so single readings can carry on afterwards. After silence, a bad reply or noise, it sends a
-// new request, up to `retries` times for each reading.
+// then read `readings` times, and its counts are their middle on each axis, which has to be within
+// the jump limit of the step before. The first step is a zero, so single readings can carry on
+// afterwards. After silence, a bad reply or noise, it sends a new request, up to `retries` times
+// for each reading.
 pub fn Magnetometer.run<E>(
   edit self,
   load: fn(RunStep) fails E,
@@ -245,7 +246,7 @@ pub fn Magnetometer.run<E>(
   claim poll.calls.size <= 6 * readings * (retries + 1)
   claim if succeeds { Magnetometer.take_reading.calls.size == 6 * readings }
 
-  work_out(@take_steps(load, retries, readings), drift_limit, @settings, @holder)
+  runs.from_counts(@take_steps(load, retries, readings), drift_limit, @settings.scale, @holder)
 }
 
 // Runs the empty holder, with nothing taken off, and subtracts its mean from later runs and
@@ -267,25 +268,8 @@ pub fn Magnetometer.holder_run<E>(
   claim if succeeds { Magnetometer.take_reading.calls.size == 6 * readings }
 
   counts = @take_steps(load, retries, readings)
-  run = work_out(counts, drift_limit, @settings, MagneticMoment.zero())
+  run = runs.from_counts(counts, drift_limit, @settings.scale, MagneticMoment.zero())
   @holder = run.raw
-  run
-}
-
-// A hidden turn of the counter is 65,536 counts of drift, so it's nearly always reported as that.
-fn work_out(
-  counts: [PerAxis<Int>; 5],
-  drift_limit: Size,
-  settings: Settings,
-  holder: MagneticMoment,
-) -> Run fails TooMuchDrift | OutOfRange | FluxJump {
-  proved require holder.is_whole()
-
-  claim if succeeds { not voting.may_hide_turn(counts, settings.jump_limit) }
-  claim if fails FluxJump(_) { voting.may_hide_turn(counts, settings.jump_limit) }
-
-  run = runs.from_counts(counts, drift_limit, settings.scale, holder)
-  if voting.may_hide_turn(counts, settings.jump_limit) { fail FluxJump {} }
   run
 }
 
@@ -308,6 +292,7 @@ fn Magnetometer.take_steps<E>(
   zero = @take_step(:empty_before, load, retries, readings)
   track = @track else panic("a run starts with a zero")
   @track = track.counted_from(zero)
+  @complete_step(PerAxis<Int>.same(0), readings)
 
   var counts = [PerAxis<Int>.same(0); 5]
   for at in 0..5 {
@@ -316,9 +301,20 @@ fn Magnetometer.take_steps<E>(
     invariant is_every_reading_clean() and if at == 5 { @has_ended_at(counts[4], readings) }
 
     counts[at] = @take_step(RunStep.all[at + 1], load, retries, readings)
+    @complete_step(counts[at], readings)
   }
 
   counts
+}
+
+// Judges a step's counts against the step before. A lone reading has been judged already.
+fn Magnetometer.complete_step(edit self, counts: PerAxis<Int>, readings: ReadingsPerStep)
+    fails FluxJump {
+  if readings == 1 { return }
+  earlier = @track else panic("a run starts with a zero")
+  track = earlier.after_step(counts, @settings.jump_limit)
+  @track = track
+  if not track.is_clean { fail FluxJump {} }
 }
 
 // Loads the chamber once, and returns the middle of its readings' counts.
@@ -525,16 +521,9 @@ spec fn Magnetometer.keeps_up_since(self, start: Magnetometer) -> Bool {
 spec fn Magnetometer.is_sound(self, run: Run, drift_limit: Int, readings: Int) -> Bool {
   is_every_reading_clean()
     and last Magnetometer.take_steps returned counts
-    and has_no_leap(counts, @settings.jump_limit)
+    and tracking.has_no_leap(counts, @settings.jump_limit)
     and @has_ended_at(run.drift, readings)
     and runs.is_within(run.drift, drift_limit)
-}
-
-// Takes the counts of the steps after step 0, whose own are zero.
-spec fn has_no_leap(steps: [PerAxis<Int>], limit: Int) -> Bool {
-  every at in 0..steps.size {
-    tracking.is_possible(steps.get(at - 1) else PerAxis<Int>.same(0), steps[at], limit)
-  }
 }
 
 spec fn Magnetometer.has_ended_at(self, drift: PerAxis<Int>, readings: Int) -> Bool {

@@ -6,7 +6,6 @@ import ./core/moments { MagneticMoment, Scale }
 import ./core/protocol { Counters }
 import ./core/runs
 import ./core/tracking { Track, is_possible }
-import ./core/voting
 
 // Tracks the true flux along a path, seeing only the wrapped counters. As long as each step is
 // physically possible, the counts never drift and there's never a false alarm.
@@ -60,10 +59,10 @@ pub proof fn hidden_turn_is_caught(
   require every at in 1..5 { is_possible(truth[at - 1], truth[at], limit) }
   require every at in 0..5 { wrapped(counts[at]) == wrapped(truth[at]) }
 
-  claim voting.may_hide_turn(counts, limit) == (counts != truth)
+  claim tracking.has_no_leap(counts, limit) == (counts == truth)
 
   // Each step starts from the truth, so the first to be a turn out would be most of a turn long.
-  if not voting.may_hide_turn(counts, limit) {
+  if tracking.has_no_leap(counts, limit) {
     prove counts[0] == truth[0]
     prove counts[1] == truth[1]
     prove counts[2] == truth[2]

@@ -17,10 +17,13 @@ pub type Track {
   pub readonly jumps: PerAxis<Bool>,
   // Whether no counter has jumped since the zero.
   pub readonly is_clean: Bool,
+  // The counts of a run's latest complete step, which whatever follows has to stay near. The latest
+  // counters won't do for that, since they may be those of a wild reading that was outvoted.
+  pub readonly last_step: PerAxis<Int>?,
 }
 
 pub fn Track.zeroed_at(counters: Counters) -> Track {
-  claim result.counters == counters and result.is_clean
+  claim result.counters == counters and result.is_clean and result.last_step is none
   claim every axis: Axis { result.counts.along(axis) == 0 }
 
   Track {
@@ -29,13 +32,14 @@ pub fn Track.zeroed_at(counters: Counters) -> Track {
     changes: PerAxis<Change>.same(0),
     jumps: PerAxis<Bool>.same(false),
     is_clean: true,
+    last_step: none,
   }
 }
 
 // A jump is added to the counts like any other change, since there's no telling how much of it was
 // real. That's why the track stays unclean.
 pub fn Track.followed_by(self, counters: Counters, limit: JumpLimit) -> Track {
-  claim result.counters == counters
+  claim result.counters == counters and result.last_step == @last_step
   claim every axis: Axis {
     spec change = result.changes.along(axis)
     change == counter.unwrap(@counters.along(axis), counters.along(axis))
@@ -69,8 +73,26 @@ pub fn Track.followed_by(self, counters: Counters, limit: JumpLimit) -> Track {
     changes,
     jumps,
     is_clean: @is_clean and not (jumps.x or jumps.y or jumps.z),
+    last_step: @last_step,
   }
 }
+
+// Takes in a complete step of a run. One that's too far from the step before is a jump, even if no
+// reading was flagged: a wild one may have split the jump in two, or hidden a turn of the counter.
+pub fn Track.after_step(self, counts: PerAxis<Int>, limit: JumpLimit) -> Track {
+  Track { ..self, is_clean: @is_clean and @is_near_last_step(counts, limit), last_step: counts }
+}
+
+fn Track.is_near_last_step(self, counts: PerAxis<Int>, limit: JumpLimit) -> Bool {
+  claim result == if @last_step is some(step) { is_possible(step, counts, limit) }
+
+  step = @last_step else return true
+  is_near(step.x, counts.x, limit)
+    and is_near(step.y, counts.y, limit)
+    and is_near(step.z, counts.z, limit)
+}
+
+fn is_near(from: Int, to: Int, limit: JumpLimit) -> Bool { (i128(to) - i128(from)).abs() <= limit }
 
 // Moves the zero to where the counts were `zero`. The next change is still measured from the latest
 // counters.
@@ -103,4 +125,11 @@ pub spec fn is_possible(from: PerAxis<Int>, to: PerAxis<Int>, limit: Int) -> Boo
   (to.x - from.x).abs() <= limit
     and (to.y - from.y).abs() <= limit
     and (to.z - from.z).abs() <= limit
+}
+
+// Takes the counts of a run's steps after step 0, whose own are zero.
+pub spec fn has_no_leap(steps: [PerAxis<Int>], limit: Int) -> Bool {
+  every at in 0..steps.size {
+    is_possible(steps.get(at - 1) else PerAxis<Int>.same(0), steps[at], limit)
+  }
 }

@@ -19,3 +19,13 @@ test "a jump is flagged once, on its own axis, and the track stays unclean" {
   expect later.jumps == PerAxis { x: false, y: false, z: false }
   expect not later.is_clean
 }
+
+test "a step is a jump if it's over the limit from the last, on any axis and either way" {
+  size = each(30_000, 30_001, 65_536) * each(1, -1)
+  (x, y, z) = each((size, 0, 0), (0, size, 0), (0, 0, size))
+  first = Track.zeroed_at(Counters { x: 0, y: 0, z: 0 }).after_step(PerAxis<Int>.same(7), 30_000)
+  counts = PerAxis { x: 7 + x, y: 7 + y, z: 7 + z }
+  second = first.after_step(counts, 30_000)
+  expect second.is_clean == (size.abs() == 30_000)
+  expect second.after_step(counts, 30_000).is_clean == second.is_clean
+}

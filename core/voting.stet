@@ -3,7 +3,6 @@
 must only panic explicitly
 
 import ./axes { PerAxis }
-import ./counter { JumpLimit }
 
 // How many readings a run takes at each step. It's odd, so that one of them is the middle.
 pub type ReadingsPerStep = Int where 1 <= it <= 99 and it % 2 == 1
@@ -27,27 +26,6 @@ fn middle_value(values: [Int]) -> Int {
   claim is_middle_value(result, values)
 
   values.sorted()[values.size / 2]
-}
-
-// Takes the counts of steps 1 to 5. A wild reading can be over half the range from its neighbor in
-// another step, and still look clean. The counts then go the wrong way round, and voting can't mend
-// that, but it leaves those two steps most of a turn apart.
-pub fn may_hide_turn(steps: [PerAxis<Int>; 5], limit: JumpLimit) -> Bool {
-  are_turn_apart(PerAxis<Int>.same(0), steps[0], limit)
-    or are_turn_apart(steps[0], steps[1], limit)
-    or are_turn_apart(steps[1], steps[2], limit)
-    or are_turn_apart(steps[2], steps[3], limit)
-    or are_turn_apart(steps[3], steps[4], limit)
-}
-
-fn are_turn_apart(from: PerAxis<Int>, to: PerAxis<Int>, limit: JumpLimit) -> Bool {
-  is_most_of_turn(from.x, to.x, limit)
-    or is_most_of_turn(from.y, to.y, limit)
-    or is_most_of_turn(from.z, to.z, limit)
-}
-
-fn is_most_of_turn(from: Int, to: Int, limit: JumpLimit) -> Bool {
-  (i128(to) - i128(from)).abs() >= counter.range - limit
 }
 
 pub spec fn is_middle(counts: PerAxis<Int>, readings: [PerAxis<Int>]) -> Bool {

@@ -19,17 +19,3 @@ test "the number of readings is odd, from 1 to 99" {
     List.filled_by(400, at => at - 200).filter(count => ReadingsPerStep.of(count) is not none)
   expect allowed == List.filled_by(50, at => 2 * at + 1)
 }
-
-test "a step hides a turn if it's within the jump limit of one, on any axis and either way" {
-  at = each(0..5)
-  sign = each(1, -1)
-  unit = each(xyz(sign, 0, 0), xyz(0, sign, 0), xyz(0, 0, sign))
-  for size in [35_535, 35_536] {
-    var steps = [xyz(0, 0, 0); 5]
-    for later in at..5 {
-      steps[later] = xyz(size * unit.x, size * unit.y, size * unit.z)
-    }
-
-    expect may_hide_turn(steps, 30_000) == (size == 35_536)
-  }
-}

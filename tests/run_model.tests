@@ -106,16 +106,17 @@ fn Model.run(edit self, plan: Plan) -> Outcome {
       attempts = plan.attempts_at(step, reading)
       if @ask(attempts.troubles, plan.retries) is some(error) { return :line_failed(error) }
       shown = triple(at => flux[at] + attempts.offset[at])
-      if last_shown is some(last)
-          and [0, 1, 2].any(at => (shown[at] - last[at]).abs() > jump_limit) {
-        return :jumped
-      }
-
+      if last_shown is some(last) and is_leap(last, shown) { return :jumped }
       last_shown = shown
       replies.push(shown)
     }
 
-    middles.push(triple(at => middle(replies.map(reply => reply[at]))))
+    voted = triple(at => middle(replies.map(reply => reply[at])))
+    if plan.readings >= 3 and middles.last() is some(last) and is_leap(last, voted) {
+      return :jumped
+    }
+
+    middles.push(voted)
   }
 
   counts = middles.map(shown => triple(at => shown[at] - middles[0][at]))
@@ -135,6 +136,10 @@ fn Model.run(edit self, plan: Plan) -> Outcome {
   }
 
   :measured(positions, drift)
+}
+
+fn is_leap(from: Triple, to: Triple) -> Bool {
+  [0, 1, 2].any(at => (to[at] - from[at]).abs() > jump_limit)
 }
 
 fn triple(along: fn(Int) -> Int) -> Triple { [along(0), along(1), along(2)] }

@@ -182,20 +182,16 @@ test "a wild reading that sends the counts the wrong way round gives no moment a
   expect driver.holder_run(step => script.load(step), 1 << 56, readings: 3) fails FluxJump {}
   expect driver.holder == MagneticMoment.zero()
 
-  expect driver.run(step => script.load(step), drift_limit, readings: 3) fails TooMuchDrift(error)
-    and error.drift == xyz(0, 0, -sign * 65_536)
+  expect driver.run(step => script.load(step), drift_limit, readings: 3) fails FluxJump {}
 }
 
-test "a jump is judged from reading to reading, so two steps may be further apart than the limit" {
-  moment = pico(0.0, 0.0, 18_000.0)
-  var driver = new_driver(), script = Script { moment }
-  run = driver.run(step => {
+test "two steps may not be further apart than the limit, even if no reading is flagged" {
+  var driver = new_driver(), script = Script { moment: on_z(18_000) }
+  expect driver.run(step => {
     script.load(step)
     if step is :at_0 { Serial.spoil_reply(:off_by(0, 0, -9000)) }
     if step is :empty_after { Serial.spoil_reply(:off_by(0, 0, 9000)) }
-  }, drift_limit, readings: 3)
-
-  expect run.moment == moment
+  }, drift_limit, readings: 3) fails FluxJump {}
 }
 
 test "a jump that a wild reading splits in two doesn't get into the holder" {
