@@ -271,6 +271,7 @@ test "no wild reading hides a leap from one step to the next, in the run or afte
   axis: Axis,
   leap_step: LaterStep,
   leap: i16,
+  wild_at: u8,
   wild: i16,
   has_five: Bool,
 ) {
@@ -278,8 +279,10 @@ test "no wild reading hides a leap from one step to the next, in the run or afte
 
   // Half of the leap is the likeliest to hide it, just before it or just after.
   readings = if has_five { 5 } else { 3 }
-  offset = each(Int(wild), leap / 2, -(leap / 2))
-  faults = List.filled(each(0..6 * readings), right) + [off_along(axis, offset)]
+  leap_at = Int(leap_step) * readings
+  (at, offset) =
+    each((wild_at % (6 * readings), Int(wild)), (leap_at - 1, leap / 2), (leap_at, -(leap / 2)))
+  faults = List.filled(at, right) + [off_along(axis, offset)]
   var driver = new_driver(jump_limit: jump_limit)
   var script = Script { faults, moment: MagneticMoment.zero() }
   expect driver.holder_run(step => {
