@@ -295,6 +295,127 @@ test "no wild reading hides a leap from one step to the next, in the run or afte
   expect driver.measure_holder() fails FluxJump {}
 }
 
+test "after a step that's cut short, a reading that's a turn out gives no moment" {
+  is_wild = each(true, false)
+  first = if is_wild { Fault.off_by(0, 0, 15_000) } else { right }
+  var driver = new_driver(jump_limit: 30_000)
+  var script = Script { step: :at_0, faults: [first, right, :lost], moment: on_z(25_000) }
+  expect driver.run(step => script.load(step), drift_limit, retries: 0, readings: 3) fails :no_reply
+  expect Serial.write.calls.size == 6
+
+  Serial.empty()
+  reading = driver.read()
+  if is_wild {
+    expect reading.counts == xyz(0, 0, -65_536) and reading.moment() fails FluxJump {}
+  } else {
+    expect reading.moment() == MagneticMoment.zero()
+  }
+}
+
+test "after a loading that fails, a reading that's a turn out doesn't become the holder" {
+  faults = [right, right, :off_by(0, 0, 15_000)]
+  var driver = new_driver(jump_limit: 30_000)
+  var script = Script { step: :at_0, faults, moment: on_z(25_000) }
+  expect driver.run(step => {
+    if step is :at_90 { fail Stuck {} }
+    script.load(step)
+  }, drift_limit, readings: 3) fails Stuck {}
+
+  Serial.empty()
+  expect driver.measure_holder() fails FluxJump {}
+  expect driver.holder == MagneticMoment.zero()
+}
+
+data Stuck {}
+
+// Returns a driver whose run has outvoted its very last reply.
+fn after_wild_end(jump_limit: JumpLimit, offset: Int) -> Magnetometer {
+  var driver = new_driver(jump_limit: jump_limit)
+  var script = Script { step: :empty_after, faults: [right, right, :off_by(0, 0, offset)] }
+  expect driver.run(step => script.load(step), drift_limit, readings: 3).moment == specimen()
+  driver
+}
+
+test "a good run's wild last reading can't put the next moment a turn out" {
+  var driver = after_wild_end(30_000, -15_000)
+  Serial.insert(on_z(25_000))
+  for _ in 0..2 {
+    reading = driver.read()
+    expect reading.counts == xyz(0, 0, -40_536) and not reading.is_flux_jump()
+    expect reading.moment() fails FluxJump {}
+  }
+}
+
+test "only the first reading after a run has to be near its last step" {
+  var driver = after_wild_end(30_000, -15_000)
+  for counts in [10_000, 35_000] {
+    Serial.insert(on_z(counts))
+    expect driver.read().moment() == on_z(counts)
+  }
+}
+
+test "that reading may be exactly the jump limit from the last step" {
+  var driver = after_wild_end(1000, 400)
+  Serial.insert(on_z(1000))
+  reading = driver.read()
+  expect reading.changes == PerAxis<Change> { x: 0, y: 0, z: 600 }
+  expect reading.moment() == on_z(1000)
+}
+
+test "it may be no further, whatever comes first that gets no reply" {
+  var driver = after_wild_end(1000, 400)
+  first = each("nothing", "read", "measure_holder", "zero", "run")
+  if first != "nothing" { Serial.spoil_reply(:lost) }
+  match first {
+    "read" => { expect driver.read() fails :no_reply }
+    "measure_holder" => { expect driver.measure_holder() fails :no_reply }
+    "zero" => { expect driver.zero() fails :no_reply }
+    "run" => {
+      expect driver.run(_ => {}, drift_limit, retries: 0) fails :no_reply
+    }
+    else => {}
+  }
+
+  Serial.insert(on_z(1001))
+  reading = driver.read()
+  expect reading.changes == PerAxis<Change> { x: 0, y: 0, z: 601 }
+  expect not reading.is_flux_jump() and reading.moment() fails FluxJump {}
+}
+
+test "a new zero forgets the last step" {
+  var driver = after_wild_end(1000, 400)
+  Serial.shift_flux(:z, 5000)
+  driver.zero()
+  Serial.insert(on_z(-1000))
+  expect driver.read().moment() == on_z(-1000)
+}
+
+// The instrument still shows a count for each 1e-12 A·m², but only 40 of them are in range.
+const coarse = PerAxis<Scale>.same(0.1)
+
+test "a reading that's out of range is still the first after a run" {
+  counts = each(50, 51)
+  var driver = new_driver(coarse, jump_limit: 50)
+  var script = Script { step: :empty_after, faults: [right, right, :off_by(0, 0, 10)] }
+  _ = driver.run(step => script.load(step), drift_limit, readings: 3)
+  Serial.insert(on_z(counts))
+  expect driver.read() fails OutOfRange {}
+  Serial.insert(on_z(40))
+  expect driver.read().is_clean == (counts == 50)
+}
+
+test "with one reading at each step, what follows a run is only judged against its last reply" {
+  readings = each(1, 3)
+  var driver = new_driver(coarse, jump_limit: 30)
+  expect driver.run(step => {
+    if step is :at_0 { Serial.insert(pico(20.0, 0.0, 0.0)) }
+    if step is :at_90 { Serial.insert(pico(41.0, 0.0, 20.0)) }
+  }, drift_limit, readings: readings) fails OutOfRange {}
+
+  Serial.insert(pico(40.0, 0.0, 40.0))
+  expect driver.read().is_clean == (readings == 1)
+}
+
 test "a run can take 99 readings at each step, and outvote 49" {
   var driver = new_driver()
   var script = Script { step: :at_0, faults: List.filled(each(0, 49), Fault.off_by(400, 0, 0)) }
