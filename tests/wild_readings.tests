@@ -416,6 +416,47 @@ test "with one reading at each step, what follows a run is only judged against i
   expect driver.read().is_clean == (readings == 1)
 }
 
+type Movement = Int where -32_767 <= it <= 32_767
+
+test "however a run ends, one wild reading never makes the next moment wrong" (
+  axis: Axis,
+  shifts: [Movement; 6],
+  movement: Movement,
+  wild: Movement,
+  wild_at: u8,
+  ends_at: u8,
+  is_stuck: Bool,
+  has_five: Bool,
+) {
+  // The run gets this many replies, which complete step 0 at least. Then one is lost, unless the
+  // next loading fails first.
+  readings = if has_five { 5 } else { 3 }
+  replies = each(6 * readings, readings + ends_at % (5 * readings))
+  var faults = List.filled(replies, right) + [:lost]
+  faults[each(replies - 1, wild_at % replies)] = off_along(axis, wild * each(1, -1))
+
+  var jump_limit: JumpLimit = max(movement.abs(), wild.abs())
+  for shift in shifts { jump_limit = max(jump_limit, shift.abs()) }
+  var driver = new_driver(jump_limit: jump_limit), flux = 0
+  for fault in faults { Serial.spoil_reply(fault) }
+  _ = driver.run(
+    step => {
+      if is_stuck and Serial.write.calls.size == replies { fail Stuck {} }
+      Serial.shift_flux(axis, shifts[Int(step)])
+      flux += shifts[Int(step)]
+    },
+    1 << 56,
+    retries: 0,
+    readings: readings,
+  ) catch _ {}
+
+  target = shifts[..replies / readings].sum(shift => Int(shift)) + movement
+  Serial.shift_flux(axis, target - flux)
+  reading = driver.read() catch :no_reply { driver.read() }
+  moment = reading.moment() catch FluxJump { return }
+  expect moment.along(axis).is_near(F64(target - shifts[0]) * 1e-12, 1e-18)
+}
+
 test "a run can take 99 readings at each step, and outvote 49" {
   var driver = new_driver()
   var script = Script { step: :at_0, faults: List.filled(each(0, 49), Fault.off_by(400, 0, 0)) }
