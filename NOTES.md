@@ -16,6 +16,7 @@ None.
 10. With three or more readings at each step, one wild reading among others that agree never changes the moment that I'm given.
 11. A run with one reading at each step behaves exactly as it did before runs could take more.
 12. With three or more readings at each step, one wild reading never hides a leap of more than my jump limit from one step to the next.
+13. If I move the counters by no more than the jump limit from a run's last complete step, one outvoted reading never makes my next single reading give a wrong moment.
 
 ## Other rules
 - A plain wrap isn't a flux jump. A small step across the end of the range is unwrapped, and isn't flagged.
@@ -32,6 +33,8 @@ None.
 
 ### Runs
 - Step 0's later readings count from its first good reply until the step is complete, and end the run if they jump or are out of range, as any other does.
+- A step is complete once all of its readings have had a good reply that's in range and isn't flagged.
+- A single reading or holder measurement that gets a good reply is the first after a run even if it fails with `OutOfRange`. A later run that fails before it has a zero of its own leaves the earlier run's last step in force.
 - The counts of step 5 are the drift. Step k loses k fifths of it, keeping fractions, and is then scaled, rounded to 1e-15 A·m² and turned back. The raw mean of the four is rounded with halves away from zero.
 - As with a single reading, taking the holder off never fails, even if it leaves more than 4 A·m².
 - Each reading has its own retries, and a request that fails isn't a reading. One that runs out of retries fails the run with its last error. A failure to load is never retried, whatever its type.

@@ -82,7 +82,8 @@ pub type Reading {
   pub readonly changes: PerAxis<Change>,
   // Which of those changes exceeded the limit.
   pub readonly jumps: PerAxis<Bool>,
-  // Whether there has been no jump since the zero, in this reading or an earlier one.
+  // Whether there has been no jump since the zero, in this reading or an earlier one. Going too far
+  // from a run's step counts as one, though no reading is flagged for it.
   pub readonly is_clean: Bool,
   // The counts as a moment, with the holder and any jumps still in it.
   pub readonly raw: MagneticMoment,
@@ -141,7 +142,8 @@ pub fn Magnetometer.zero(edit self) fails LineError uses Serial {
 }
 
 // Takes one reading. If it fails, it's safe to try again. One that's out of range still counts, so
-// the driver keeps up with the counters and remembers any jump.
+// the driver keeps up with the counters and remembers any jump. After a run with three or more
+// readings at each step, the first is also a jump if it's too far from the last complete step.
 pub fn Magnetometer.read(edit self) -> Reading fails NotZeroed | LineError | OutOfRange
     uses Serial {
   claim if old @track is none { fails NotZeroed and poll never called } else { poll called }
@@ -152,7 +154,7 @@ pub fn Magnetometer.read(edit self) -> Reading fails NotZeroed | LineError | Out
   claim if succeeds or fails OutOfRange(_) {
     last poll returned counters
       and old @track is some(earlier)
-      and identical(@track, some(earlier.followed_by(counters, @settings.jump_limit)))
+      and identical(@track, some(earlier.after_single_reading(counters, @settings.jump_limit)))
   } else {
     identical(@track, old @track)
   }
@@ -177,7 +179,7 @@ pub fn Magnetometer.read(edit self) -> Reading fails NotZeroed | LineError | Out
   }
 
   earlier = @track else fail NotZeroed {}
-  track = earlier.followed_by(@fetch_counters(), @settings.jump_limit)
+  track = earlier.after_single_reading(@fetch_counters(), @settings.jump_limit)
   @track = track
   raw = to_moment(track.counts, @settings.scale)
   Reading {
@@ -201,7 +203,7 @@ pub fn Magnetometer.measure_holder(edit self) fails NotZeroed | LineError | OutO
   claim if succeeds or fails FluxJump(_) or fails OutOfRange(_) {
     last poll returned counters
       and old @track is some(earlier)
-      and identical(@track, some(earlier.followed_by(counters, @settings.jump_limit)))
+      and identical(@track, some(earlier.after_single_reading(counters, @settings.jump_limit)))
   } else {
     Magnetometer.read failed _ and identical(@track, old @track)
   }
@@ -307,7 +309,8 @@ fn Magnetometer.take_steps<E>(
   counts
 }
 
-// Judges a step's counts against the step before. A lone reading has been judged already.
+// Judges a step's counts against the step before, and keeps them to judge what follows. With one
+// reading at each step nothing is outvoted, so each reading is only judged against the last.
 fn Magnetometer.complete_step(edit self, counts: PerAxis<Int>, readings: ReadingsPerStep)
     fails FluxJump {
   if readings == 1 { return }
@@ -362,7 +365,7 @@ fn Magnetometer.take_reading(edit self, is_zero: Bool, retries: Size) -> PerAxis
 
   // A caller's deadline looks like silence, but the next request then fails with :canceled.
   for _ in 0..retries {
-    invariant Magnetometer.read never returned _
+    invariant Track.followed_by never called
 
     return @read_counts(is_zero) catch LineError.no_reply | LineError.bad_reply
         | LineError.too_much_noise {
@@ -376,16 +379,20 @@ fn Magnetometer.take_reading(edit self, is_zero: Bool, retries: Size) -> PerAxis
 fn Magnetometer.read_counts(edit self, is_zero: Bool) -> PerAxis<Int>
     fails LineError | OutOfRange | FluxJump {
   claim if succeeds { @is_clean_at(result) and is_every_reading_clean() }
-  claim if fails LineError(_) { Magnetometer.read never returned _ }
+  claim if fails LineError(_) { Track.followed_by never called }
 
   if is_zero {
     @zero()
     return PerAxis<Int>.same(0)
   }
 
-  reading = @read() catch NotZeroed { panic("a run starts with a zero") }
-  if not reading.is_clean { fail FluxJump {} }
-  reading.counts
+  // Unlike a single reading, this may be far from the last step, since it may yet be outvoted.
+  earlier = @track else panic("a run starts with a zero")
+  track = earlier.followed_by(@fetch_counters(), @settings.jump_limit)
+  @track = track
+  _ = to_moment(track.counts, @settings.scale)  // This fails if it's out of range.
+  if not track.is_clean { fail FluxJump {} }
+  track.counts
 }
 
 // Whether a counter leapt by more than the limit between the last reading and this one.
@@ -548,7 +555,9 @@ spec fn Magnetometer.is_clean_at(self, counts: PerAxis<Int>) -> Bool {
 }
 
 spec fn is_every_reading_clean() -> Bool {
-  every Magnetometer.read returned reading { reading.is_clean and not reading.is_flux_jump() }
+  every Track.followed_by returned track {
+    track.is_clean and not (track.jumps.x or track.jumps.y or track.jumps.z)
+  }
 }
 
 spec fn is_scaled(moment: MagneticMoment, counts: PerAxis<Int>, scale: PerAxis<Scale>) -> Bool {

@@ -77,6 +77,14 @@ pub fn Track.followed_by(self, counters: Counters, limit: JumpLimit) -> Track {
   }
 }
 
+// Takes in a reading that isn't part of a run. The first after a run is judged against that run's
+// last step as well, and later ones only against the reading before.
+pub fn Track.after_single_reading(self, counters: Counters, limit: JumpLimit) -> Track {
+  next = @followed_by(counters, limit)
+  is_clean = next.is_clean and @is_near_last_step(next.counts, limit)
+  Track { ..next, is_clean, last_step: none }
+}
+
 // Takes in a complete step of a run. One that's too far from the step before is a jump, even if no
 // reading was flagged: a wild one may have split the jump in two, or hidden a turn of the counter.
 pub fn Track.after_step(self, counts: PerAxis<Int>, limit: JumpLimit) -> Track {
