@@ -1,9 +1,9 @@
-// Compares runs with a plain model in whole numbers, on an instrument that drifts and jumps and a
-// line that misbehaves.
+// Compares runs, and the single calls that follow them, with a plain model in whole numbers, on an
+// instrument that drifts and jumps and a line that misbehaves.
 
 import ../magnetometer {
-  Axis, Fault, FluxJump, LineError, MagneticMoment, Magnetometer, PerAxis, Run, RunStep, Scale,
-  Serial, Settings, TooMuchDrift,
+  Axis, Fault, FluxJump, LineError, MagneticMoment, Magnetometer, NotZeroed, PerAxis, Run, RunStep,
+  Scale, Serial, Settings, TooMuchDrift,
 }
 
 with magnetometer
@@ -25,6 +25,13 @@ type Troubles = List<Trouble> where it.size <= 3
 // What becomes of one reading's first replies, and how far off its good one is.
 data Attempts { troubles: Troubles = [], offset: [Offset; 3] = [0; 3] }
 
+type Call = read | measure_holder | zero
+
+// A call that's made after the flux has moved.
+data Single { call: Call, shift: [Shift; 3], is_lost: Bool }
+
+type Singles = List<Single> where it.size <= 3
+
 data Plan {
   is_holder_run: Bool,
   // How far the flux moves as each step is loaded, and what befalls that step's first readings.
@@ -34,6 +41,7 @@ data Plan {
   retries: Retries,
   readings: Readings,
   drift_limit: DriftLimit,
+  afterwards: Singles = [],
 }
 
 type Plans = List<Plan> where it.size <= 4
@@ -77,7 +85,34 @@ fn Plan.load(self, step: RunStep, last_request: Int = Int.max_value()) {
 
 type Outcome = line_failed(LineError) | jumped | drifted(Triple) | measured(List<Triple>, Triple)
 
-data Model { scale: Triple, requests: Int = 0, loadings: Int = 0, is_reply_overdue: Bool = false }
+data Model {
+  scale: Triple,
+  requests: Int = 0,
+  loadings: Int = 0,
+  is_reply_overdue: Bool = false,
+  flux: Triple = [0; 3],
+  // What the instrument showed at the zero, in its last good reply and at a run's last step.
+  zero: Triple? = none,
+  last_shown: Triple = [0; 3],
+  last_step: Triple? = none,
+  has_jumped: Bool = false,
+}
+
+fn Model.zero_at(edit self, shown: Triple) {
+  @zero = shown
+  @last_shown = shown
+  @last_step = none
+  @has_jumped = false
+}
+
+fn Model.see(edit self, shown: Triple) {
+  if is_leap(@last_shown, shown) { @has_jumped = true }
+  @last_shown = shown
+}
+
+fn Model.judge_by_last_step(edit self, shown: Triple) {
+  if @last_step is some(step) and is_leap(step, shown) { @has_jumped = true }
+}
 
 // Sends one reading's requests, and returns the last error if none of them is answered.
 fn Model.ask(edit self, troubles: [Trouble], retries: Int) -> LineError? {
@@ -96,24 +131,27 @@ fn Model.ask(edit self, troubles: [Trouble], retries: Int) -> LineError? {
 }
 
 fn Model.run(edit self, plan: Plan) -> Outcome {
-  var middles = List<Triple>(), flux: Triple = [0; 3], last_shown: Triple? = none
+  var middles = List<Triple>()
   for step in RunStep.all {
     @loadings += 1
-    for at, axis in Axis.all { flux[at] += plan.shift(step, axis) }
+    for at, axis in Axis.all { @flux[at] += plan.shift(step, axis) }
 
     var replies = List<Triple>()
     for reading in 0..plan.readings {
       attempts = plan.attempts_at(step, reading)
       if @ask(attempts.troubles, plan.retries) is some(error) { return :line_failed(error) }
-      shown = triple(at => flux[at] + attempts.offset[at])
-      if last_shown is some(last) and is_leap(last, shown) { return :jumped }
-      last_shown = shown
+      shown = triple(at => @flux[at] + attempts.offset[at])
+      if step is :empty_before and reading == 0 { @zero_at(shown) } else { @see(shown) }
+      if @has_jumped { return :jumped }
       replies.push(shown)
     }
 
     voted = triple(at => middle(replies.map(reply => reply[at])))
-    if plan.readings >= 3 and middles.last() is some(last) and is_leap(last, voted) {
-      return :jumped
+    if step is :empty_before { @zero = voted }
+    if plan.readings >= 3 {
+      @judge_by_last_step(voted)
+      @last_step = voted
+      if @has_jumped { return :jumped }
     }
 
     middles.push(voted)
@@ -188,6 +226,58 @@ fn carry_out(edit driver: Magnetometer, plan: Plan, last_request: Int, edit load
   }
 }
 
+// Makes one single call of both the driver and the model, and compares them.
+fn compare(
+  edit driver: Magnetometer,
+  edit model: Model,
+  edit holder: MagneticMoment,
+  single: Single,
+) {
+  for at, axis in Axis.all {
+    Serial.shift_flux(axis, single.shift[at])
+    model.flux[at] += single.shift[at]
+  }
+
+  if model.zero is none and single.call is not :zero {
+    expect make(edit driver, single.call) fails NotZeroed {}
+    return
+  }
+
+  troubles: List<Trouble> = if single.is_lost { [:lost] } else { [] }
+  if model.ask(troubles, retries: 0) is some(error) {
+    Serial.spoil_reply(:lost)
+    expect make(edit driver, single.call) fails LineError(actual) and actual == error
+    return
+  }
+
+  shown = model.flux
+  if single.call is :zero { model.zero_at(shown) }
+  model.see(shown)
+  model.judge_by_last_step(shown)
+  model.last_step = none
+  if model.has_jumped {
+    expect make(edit driver, single.call) fails FluxJump {}
+    return
+  }
+
+  zero = model.zero else panic("it has been zeroed")
+  raw = moment_of(triple(at => (shown[at] - zero[at]) * model.scale[at]))
+  expect make(edit driver, single.call)
+    == if single.call is :read { some(raw - holder) } else { none }
+  if single.call is :measure_holder { holder = raw }
+}
+
+// Only a reading has a moment.
+fn make(edit driver: Magnetometer, call: Call) -> MagneticMoment? {
+  match call {
+    :read => return driver.read().moment()
+    :measure_holder => driver.measure_holder()
+    :zero => driver.zero()
+  }
+
+  none
+}
+
 test "runs agree with the model" (scale: [FemtoPerCount; 3], plans: Plans) {
   [x, y, z] = scale
   var driver = Magnetometer(Settings {
@@ -228,6 +318,11 @@ test "runs agree with the model" (scale: [FemtoPerCount; 3], plans: Plans) {
     }
 
     expect driver.holder == holder
+    for single in plan.afterwards {
+      compare(edit driver, edit model, edit holder, single)
+      expect driver.holder == holder
+    }
+
     expect loadings == model.loadings and Serial.write.calls.size == model.requests
   }
 }
