@@ -290,6 +290,8 @@ fn Magnetometer.take_steps<E>(
     @has_ended_at(result[4], readings) and is_every_reading_clean()
   }
 
+  claim if succeeds { tracking.has_no_leap(result, @settings.jump_limit) }
+
   // Step 0 counts from its first reply, until its middle is known.
   zero = @take_step(:empty_before, load, retries, readings)
   track = @track else panic("a run starts with a zero")
@@ -301,6 +303,8 @@ fn Magnetometer.take_steps<E>(
     invariant @keeps_up_since(old self) and poll.calls.size <= (at + 1) * readings * (retries + 1)
     invariant Magnetometer.take_reading.calls.size == (at + 1) * readings
     invariant is_every_reading_clean() and if at == 5 { @has_ended_at(counts[4], readings) }
+    invariant tracking.has_no_leap(counts[..at], @settings.jump_limit)
+    invariant @has_completed(counts.get(at - 1) else PerAxis<Int>.same(0), readings)
 
     counts[at] = @take_step(RunStep.all[at + 1], load, retries, readings)
     @complete_step(counts[at], readings)
@@ -340,6 +344,10 @@ fn Magnetometer.take_step<E>(
       and voting.is_middle(result, counts_of(Magnetometer.take_reading.calls))
   }
 
+  claim if step is not :empty_before { @last_step() == (old self).last_step() }
+  claim if succeeds and step is :empty_before { @last_step() is none }
+  claim if succeeds and step is not :empty_before and readings == 1 { @is_near(old self) }
+
   load(step)
 
   var taken = List<PerAxis<Int>>()
@@ -348,6 +356,9 @@ fn Magnetometer.take_step<E>(
     invariant taken == counts_of(Magnetometer.take_reading.calls)
     invariant @keeps_up_since(old self) and poll.calls.size <= at * (retries + 1)
     invariant is_every_reading_clean() and if at > 0 { @is_clean_at(taken[at - 1]) }
+    invariant @last_step()
+      == if step is :empty_before and at > 0 { none } else { (old self).last_step() }
+    invariant if step is not :empty_before and at == 1 { @is_near(old self) }
 
     taken.push(@take_reading(is_zero: step is :empty_before and at == 0, retries))
   }
@@ -362,10 +373,12 @@ fn Magnetometer.take_reading(edit self, is_zero: Bool, retries: Size) -> PerAxis
   claim @keeps_up_since(old self)
   claim poll.calls.size <= retries + 1
   claim if succeeds { @is_clean_at(result) and is_every_reading_clean() }
+  claim @last_step() == if is_zero and succeeds { none } else { (old self).last_step() }
+  claim if succeeds and not is_zero { @is_near(old self) }
 
   // A caller's deadline looks like silence, but the next request then fails with :canceled.
   for _ in 0..retries {
-    invariant Track.followed_by never called
+    invariant Track.followed_by never called and identical(@track, old @track)
 
     return @read_counts(is_zero) catch LineError.no_reply | LineError.bad_reply
         | LineError.too_much_noise {
@@ -379,7 +392,12 @@ fn Magnetometer.take_reading(edit self, is_zero: Bool, retries: Size) -> PerAxis
 fn Magnetometer.read_counts(edit self, is_zero: Bool) -> PerAxis<Int>
     fails LineError | OutOfRange | FluxJump {
   claim if succeeds { @is_clean_at(result) and is_every_reading_clean() }
-  claim if fails LineError(_) { Track.followed_by never called }
+  claim if fails LineError(_) {
+    Track.followed_by never called and identical(@track, old @track)
+  }
+
+  claim @last_step() == if is_zero and succeeds { none } else { (old self).last_step() }
+  claim if succeeds and not is_zero { @is_near(old self) }
 
   if is_zero {
     @zero()
@@ -543,6 +561,20 @@ spec fn Magnetometer.has_ended_at(self, drift: PerAxis<Int>, readings: Int) -> B
 // A step's counts are only sure to be the driver's latest if it had a single reading.
 spec fn Magnetometer.is_clean_after(self, counts: PerAxis<Int>, readings: Int) -> Bool {
   @track is some(track) and track.is_clean and (readings > 1 or track.counts == counts)
+}
+
+// Whether the run's next step would be judged against these counts.
+spec fn Magnetometer.has_completed(self, counts: PerAxis<Int>, readings: Int) -> Bool {
+  @is_clean_after(counts, readings)
+    and @last_step() == if readings > 1 { some(counts) } else { none }
+}
+
+spec fn Magnetometer.last_step(self) -> PerAxis<Int>? { @track?.last_step }
+
+spec fn Magnetometer.is_near(self, start: Magnetometer) -> Bool {
+  @track is some(track)
+    and start.track is some(earlier)
+    and tracking.is_possible(earlier.counts, track.counts, @settings.jump_limit)
 }
 
 // The counts of the readings that these calls took, in order.
