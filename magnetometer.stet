@@ -172,6 +172,19 @@ pub fn Magnetometer.read(edit self) -> Reading fails NotZeroed | LineError | Out
       == any axis: Axis { result.changes.along(axis).abs() > @settings.jump_limit }
   }
 
+  // It's unclean after any jump, and if it's the first after a run and too far from its last step.
+  claim if succeeds {
+    old @track is some(earlier)
+      and result.is_clean
+        == (earlier.is_clean
+          and not result.is_flux_jump()
+          and if earlier.last_step is some(step) {
+            tracking.is_possible(step, result.counts, @settings.jump_limit)
+          })
+  }
+
+  claim if succeeds or fails OutOfRange(_) { @last_step() is none }
+
   // The raw moment is each axis's counts times its own scale, and it's only refused if too large.
   claim if succeeds { is_scaled(result.raw, result.counts, @settings.scale) }
   claim if fails OutOfRange(_) {
@@ -245,6 +258,7 @@ pub fn Magnetometer.run<E>(
     identical(result.holder, @holder) and @is_sound(result, drift_limit, readings)
   }
 
+  claim @remembers_last_step(readings)
   claim poll.calls.size <= 6 * readings * (retries + 1)
   claim if succeeds { Magnetometer.take_reading.calls.size == 6 * readings }
 
@@ -266,6 +280,7 @@ pub fn Magnetometer.holder_run<E>(
   }
 
   claim if succeeds { @is_sound(result, drift_limit, readings) }
+  claim @remembers_last_step(readings)
   claim poll.calls.size <= 6 * readings * (retries + 1)
   claim if succeeds { Magnetometer.take_reading.calls.size == 6 * readings }
 
@@ -291,6 +306,11 @@ fn Magnetometer.take_steps<E>(
   }
 
   claim if succeeds { tracking.has_no_leap(result, @settings.jump_limit) }
+  claim if succeeds {
+    complete_steps(Magnetometer.take_step.calls)[1..] == result[..]
+  }
+
+  claim @remembers_last_step(readings)
 
   // Step 0 counts from its first reply, until its middle is known.
   zero = @take_step(:empty_before, load, retries, readings)
@@ -303,6 +323,7 @@ fn Magnetometer.take_steps<E>(
     invariant @keeps_up_since(old self) and poll.calls.size <= (at + 1) * readings * (retries + 1)
     invariant Magnetometer.take_reading.calls.size == (at + 1) * readings
     invariant is_every_reading_clean() and if at == 5 { @has_ended_at(counts[4], readings) }
+    invariant complete_steps(Magnetometer.take_step.calls) == [zero] + counts[..at]
     invariant tracking.has_no_leap(counts[..at], @settings.jump_limit)
     invariant @has_completed(counts.get(at - 1) else PerAxis<Int>.same(0), readings)
 
@@ -561,6 +582,25 @@ spec fn Magnetometer.has_ended_at(self, drift: PerAxis<Int>, readings: Int) -> B
 // A step's counts are only sure to be the driver's latest if it had a single reading.
 spec fn Magnetometer.is_clean_after(self, counts: PerAxis<Int>, readings: Int) -> Bool {
   @track is some(track) and track.is_clean and (readings > 1 or track.counts == counts)
+}
+
+// Whether, however a run ended, what follows will be judged against its last complete step. If that
+// step itself leapt, nothing is clean.
+spec fn Magnetometer.remembers_last_step(self, readings: Int) -> Bool {
+  steps = complete_steps(Magnetometer.take_step.calls)
+  if not steps.is_empty() {
+    later = steps[1..]
+    last_counts = later.last() else PerAxis<Int>.same(0)
+    @last_step() == (if readings > 1 { some(last_counts) } else { none })
+      and if @track is some(track) and track.is_clean {
+        tracking.has_no_leap(later, @settings.jump_limit)
+      }
+  }
+}
+
+// The counts of the steps that these calls completed, in order.
+spec fn complete_steps(calls: [CallOf<Magnetometer.take_step>]) -> [PerAxis<Int>] {
+  calls.filter_map(call => call.result)
 }
 
 // Whether the run's next step would be judged against these counts.

@@ -71,6 +71,35 @@ pub proof fn hidden_turn_is_caught(
   }
 }
 
+// Takes the first single reading after a run's step, with any replies in between, however wild.
+// `step` and `truth` are counts since the zero. If that movement is possible, the reading is right
+// or unclean.
+pub fn read_after_step(
+  zero: Counters,
+  step: PerAxis<Int>,
+  replies: [Counters],
+  truth: PerAxis<Int>,
+  limit: JumpLimit,
+) -> Track {
+  proved require is_possible(step, truth, limit)
+
+  claim if result.is_clean { result.counts == truth }
+
+  var track = Track.zeroed_at(zero).after_step(step, limit)
+  for counters in replies {
+    invariant track.last_step == step and track.counters == shown(zero, track.counts)
+
+    track = track.followed_by(counters, limit)
+  }
+
+  track.after_single_reading(shown(zero, truth), limit)
+}
+
+fn shown(zero: Counters, counts: PerAxis<Int>) -> Counters {
+  moved = wrapped(counts)
+  Counters { x: zero.x +% moved.x, y: zero.y +% moved.y, z: zero.z +% moved.z }
+}
+
 spec fn is_shifted(
   to: PerAxis<Int>,
   from: PerAxis<Int>,

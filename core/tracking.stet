@@ -80,6 +80,10 @@ pub fn Track.followed_by(self, counters: Counters, limit: JumpLimit) -> Track {
 // Takes in a reading that isn't part of a run. The first after a run is judged against that run's
 // last step as well, and later ones only against the reading before.
 pub fn Track.after_single_reading(self, counters: Counters, limit: JumpLimit) -> Track {
+  // Its counts, changes and flags are those of any other reading.
+  spec followed = @followed_by(counters, limit)
+  claim identical(result, Track { ..followed, is_clean: result.is_clean, last_step: none })
+
   next = @followed_by(counters, limit)
   is_clean = next.is_clean and @is_near_last_step(next.counts, limit)
   Track { ..next, is_clean, last_step: none }
