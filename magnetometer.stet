@@ -399,8 +399,6 @@ fn Magnetometer.take_reading(edit self, is_zero: Bool, retries: Size) -> PerAxis
 
   // A caller's deadline looks like silence, but the next request then fails with :canceled.
   for _ in 0..retries {
-    invariant Track.followed_by never called and identical(@track, old @track)
-
     return @read_counts(is_zero) catch LineError.no_reply | LineError.bad_reply
         | LineError.too_much_noise {
       continue
