@@ -1,7 +1,7 @@
 # Notes
 
 ## Open questions about the spec
-None.
+- **Does rule 12 cover a jump that comes partway through a step's readings?** I took it not to. With a jump limit of 1,000, say the flux jumps by 1,200 after step 2's first reading, and the second is off by -400. The step reads 0, 800 and 1,200, so its counts are 800, and no reading or step is over the limit. That's just how real movement within the limit would look. The jump shows only as drift, and at a drift limit of 1,500 a holder of (20, 0, 0) becomes (20, 0, 200).
 
 ## What must always hold
 1. A counter that wraps never distorts my measurement: the change between two counts is the one whose absolute value is smallest, modulo the counter's range.

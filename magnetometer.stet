@@ -245,7 +245,8 @@ pub fn Magnetometer.set_holder(edit self, holder: MagneticMoment) fails OutOfRan
 // then read `readings` times, and its counts are their middle on each axis, which has to be within
 // the jump limit of the step before. The first step is a zero, so single readings can carry on
 // afterwards. After silence, a bad reply or noise, it sends a new request, up to `retries` times
-// for each reading.
+// for each reading. A small flux shift passes for drift, and can put the moment out by half of
+// `drift_limit`, so keep that small and check the scatter.
 pub fn Magnetometer.run<E>(
   edit self,
   load: fn(RunStep) fails E,
@@ -609,6 +610,7 @@ spec fn Magnetometer.has_completed(self, counts: PerAxis<Int>, readings: Int) ->
 
 spec fn Magnetometer.last_step(self) -> PerAxis<Int>? { @track?.last_step }
 
+// Whether the counts have moved by no more than the jump limit since `start`.
 spec fn Magnetometer.is_near(self, start: Magnetometer) -> Bool {
   @track is some(track)
     and start.track is some(earlier)

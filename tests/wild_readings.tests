@@ -457,6 +457,23 @@ test "however a run ends, one wild reading never makes the next moment wrong" (
   expect moment.along(axis).is_near(F64(target - shifts[0]) * 1e-12, 1e-18)
 }
 
+test "a small flux shift passes for drift, and only the scatter or a small drift limit shows it" {
+  var driver = new_driver(), script = Script {}
+  run = driver.holder_run(step => script.load_with_shift(step, 100), drift_limit, readings: 3)
+  expect driver.holder == pico(20.0, 0.0, 50.0) and run.scatter.is_near(25.8e-12, 0.05e-12)
+
+  expect driver.holder_run(
+    step => script.load_with_shift(step, 100),
+    10,
+    readings: 3,
+  ) fails TooMuchDrift { drift: xyz(0, 0, 100) }
+}
+
+fn Script.load_with_shift(edit self, step: RunStep, counts: Int) {
+  @load(step)
+  if step is :at_0 { Serial.shift_flux(:z, counts) }
+}
+
 test "a run can take 99 readings at each step, and outvote 49" {
   var driver = new_driver()
   var script = Script { step: :at_0, faults: List.filled(each(0, 49), Fault.off_by(400, 0, 0)) }
