@@ -1,10 +1,6 @@
+import ../tests/helpers { pico, xyz }
+
 const pico_scale = PerAxis<Scale>.same(1e-12)
-
-fn pico(x: F64, y: F64, z: F64) -> MagneticMoment {
-  MagneticMoment(x * 1e-12, y * 1e-12, z * 1e-12)
-}
-
-fn xyz(x: Int, y: Int, z: Int) -> PerAxis<Int> { PerAxis { x, y, z } }
 
 fn only_drift(drift: PerAxis<Int>) -> [PerAxis<Int>; 5] {
   nothing = xyz(0, 0, 0)

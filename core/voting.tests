@@ -1,4 +1,4 @@
-fn xyz(x: Int, y: Int, z: Int) -> PerAxis<Int> { PerAxis { x, y, z } }
+import ../tests/helpers { xyz }
 
 test "each axis has its own middle" {
   expect middle([xyz(21, 5, -3), xyz(19, 0, 7), xyz(300, -2, 0)]) == xyz(21, 0, 0)

@@ -4,19 +4,14 @@ import ../magnetometer {
   Axis, Fault, FluxJump, MagneticMoment, Magnetometer, NotZeroed, OutOfRange, PerAxis, Scale,
   Serial, Settings, SimulatedMagnetometer, simulated_scale,
 }
+import ./helpers { new_driver, zeroed_driver }
 
 with magnetometer
 
 const uneven_scale = PerAxis<Scale> { x: 2e-12, y: -5e-12, z: 1e-13 }
 
-fn zeroed(scale: PerAxis<Scale> = simulated_scale) -> Magnetometer {
-  var driver = Magnetometer(Settings { scale, jump_limit: 10_000 })
-  driver.zero()
-  driver
-}
-
 test "a specimen is measured across a wrap, which isn't a jump" {
-  var driver = zeroed()
+  var driver = zeroed_driver()
   specimen = MagneticMoment(3e-9, -2e-9, 1e-9)
   Serial.insert(specimen)
   reading = driver.read()
@@ -26,7 +21,7 @@ test "a specimen is measured across a wrap, which isn't a jump" {
 }
 
 test "each axis has its own scale" {
-  var driver = zeroed(uneven_scale)
+  var driver = zeroed_driver(uneven_scale)
   Serial.shift_flux(:x, 10)
   Serial.shift_flux(:y, 20)
   Serial.shift_flux(:z, -30)
@@ -35,7 +30,7 @@ test "each axis has its own scale" {
 
 test "a driver and an instrument with the same calibration agree on a specimen"
     with Serial = SimulatedMagnetometer(uneven_scale) {
-  var driver = zeroed(uneven_scale)
+  var driver = zeroed_driver(uneven_scale)
   specimen = MagneticMoment(3e-9, -2e-9, 1e-10)
   Serial.insert(specimen)
   reading = driver.read()
@@ -44,7 +39,7 @@ test "a driver and an instrument with the same calibration agree on a specimen"
 }
 
 test "a strong specimen can be brought in by steps, over many wraps" {
-  var driver = zeroed()
+  var driver = zeroed_driver()
   specimen = MagneticMoment(1e-6, -5e-7, 0.0)
   for step in 1..=100 {
     Serial.insert(specimen * F64(step) / 100)
@@ -55,7 +50,7 @@ test "a strong specimen can be brought in by steps, over many wraps" {
 }
 
 test "a jump is flagged once, and there's no moment until the next zero" {
-  var driver = zeroed()
+  var driver = zeroed_driver()
   axis = each(Axis.all)
   Serial.shift_flux(axis, each(10_001, -10_001, 32_768))
   jumped = driver.read()
@@ -72,7 +67,7 @@ test "a jump is flagged once, and there's no moment until the next zero" {
 }
 
 test "a jump behind a garbled frame is flagged by the next good one" {
-  var driver = zeroed()
+  var driver = zeroed_driver()
   Serial.shift_flux(:z, 20_000)
   Serial.spoil_reply(:garbled(8, 0x40))
   expect driver.read() fails :bad_reply
@@ -80,7 +75,7 @@ test "a jump behind a garbled frame is flagged by the next good one" {
 }
 
 test "nothing is read before a zero has succeeded" {
-  var driver = Magnetometer(Settings { scale: simulated_scale, jump_limit: 100 })
+  var driver = new_driver(jump_limit: 100)
   Serial.spoil_reply(:late)
   expect driver.zero() fails :no_reply
   expect driver.read() fails NotZeroed {}
@@ -88,7 +83,7 @@ test "nothing is read before a zero has succeeded" {
 }
 
 test "a moment that's too large fails, and the driver carries on" {
-  var driver = zeroed(PerAxis<Scale>.same(1.0))
+  var driver = zeroed_driver(PerAxis<Scale>.same(1.0))
   Serial.shift_flux(:x, 5)
   expect driver.read() fails OutOfRange {}
   Serial.shift_flux(:x, -1)
@@ -96,8 +91,7 @@ test "a moment that's too large fails, and the driver carries on" {
 }
 
 test "the counts go on through a reading that's out of range" {
-  var driver = Magnetometer(Settings { scale: PerAxis<Scale>.same(1e-4), jump_limit: 30_000 })
-  driver.zero()
+  var driver = zeroed_driver(PerAxis<Scale>.same(1e-4), jump_limit: 30_000)
   Serial.shift_flux(:x, 30_000)
   expect driver.read().counts.x == 30_000
 
@@ -114,7 +108,7 @@ test "the counts go on through a reading that's out of range" {
 }
 
 test "a jump in a reading that's out of range isn't forgotten" {
-  var driver = zeroed(PerAxis<Scale>.same(3e-4))
+  var driver = zeroed_driver(PerAxis<Scale>.same(3e-4))
   Serial.shift_flux(:x, 15_000)
   if each(true, false) {
     expect driver.read() fails OutOfRange {}
@@ -132,7 +126,7 @@ test "a scale has to be a number that a count can be seen in" {
 
 test "one count is seen at the smallest scale" {
   scale = each(1e-15, -1e-15)
-  var driver = zeroed(PerAxis<Scale>.same(scale))
+  var driver = zeroed_driver(PerAxis<Scale>.same(scale))
   Serial.shift_flux(:y, 1)
   expect driver.read().moment() == MagneticMoment(0.0, scale, 0.0)
 }
@@ -140,7 +134,7 @@ test "one count is seen at the smallest scale" {
 test "the measured holder is subtracted, and outlasts a zero" {
   holder = MagneticMoment(4e-11, -1.2e-11, 7e-12)
   specimen = MagneticMoment(3e-9, -2e-9, 1e-9)
-  var driver = zeroed()
+  var driver = zeroed_driver()
   Serial.insert(holder)
   driver.measure_holder()
   driver.measure_holder()
@@ -156,7 +150,7 @@ test "the measured holder is subtracted, and outlasts a zero" {
 
 test "a jump or a bad frame never becomes the holder's moment" {
   holder = MagneticMoment(4e-11, 0.0, 0.0)
-  var driver = zeroed()
+  var driver = zeroed_driver()
   driver.set_holder(holder)
   Serial.spoil_reply(:garbled(4, 1))
   expect driver.measure_holder() fails :bad_reply
@@ -167,7 +161,7 @@ test "a jump or a bad frame never becomes the holder's moment" {
 }
 
 test "setting the holder replaces the one before" {
-  var driver = zeroed()
+  var driver = zeroed_driver()
   Serial.insert(MagneticMoment(4e-11, -1.2e-11, 7e-12))
   driver.measure_holder()
   for holder in [MagneticMoment(1e-11, 2e-11, 3e-11), MagneticMoment(0.0, -5e-12, 0.0)] {
@@ -179,7 +173,7 @@ test "setting the holder replaces the one before" {
 }
 
 test "setting the holder keeps the counts, and doesn't forget a jump" {
-  var driver = zeroed()
+  var driver = zeroed_driver()
   Serial.shift_flux(:x, 20_000)
   expect driver.read().is_flux_jump()
   driver.set_holder(MagneticMoment(4e-11, 0.0, 0.0))
@@ -189,7 +183,7 @@ test "setting the holder keeps the counts, and doesn't forget a jump" {
 }
 
 test "a holder that's out of range is refused" {
-  var driver = zeroed()
+  var driver = zeroed_driver()
   expect driver.set_holder(MagneticMoment(3.0, 0.0, 0.0) * 2) fails OutOfRange {}
   expect driver.set_holder(MagneticMoment.zero() / 0) fails OutOfRange {}
   expect driver.holder == MagneticMoment.zero()
@@ -203,7 +197,7 @@ test "adding the holder back gives the raw moment, even for a mean" (
   scale_weight: Weight,
   holder_weight: Weight,
 ) {
-  var driver = zeroed(PerAxis<Scale>.same(1e-8 / F64(scale_weight)))
+  var driver = zeroed_driver(PerAxis<Scale>.same(1e-8 / F64(scale_weight)))
   driver.set_holder(MagneticMoment(1e-4, -1e-9, 1e-12) / F64(holder_weight))
   for axis in Axis.all { Serial.shift_flux(axis, shift) }
   reading = driver.read()
@@ -211,7 +205,7 @@ test "adding the holder back gives the raw moment, even for a mean" (
 }
 
 test "a flood of noise fails one reading, and the next one is fresh" {
-  var driver = zeroed()
+  var driver = zeroed_driver()
   Serial.spoil_reply(:noise(List.filled(4097, u8(0))))
   expect driver.read() fails :too_much_noise
   Serial.shift_flux(:x, 5)

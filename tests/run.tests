@@ -1,27 +1,15 @@
 // Runs, as an importer sees them. Moments are in units of 1e-12 A·m², which is one count.
 
 import ../magnetometer {
-  Change, Fault, FluxJump, LineError, MagneticMoment, Magnetometer, OutOfRange, PerAxis, RunStep,
-  Scale, Serial, Settings, TooMuchDrift, simulated_scale,
+  Change, Fault, FluxJump, LineError, MagneticMoment, OutOfRange, PerAxis, RunStep, Scale, Serial,
+  TooMuchDrift,
+}
+import ./helpers {
+  Stuck, drift_limit, driver_with_holder, holder, new_driver, no_limit, pico, spoil,
+  strong_specimen,
 }
 
 with magnetometer
-
-const drift_limit = 100
-
-fn pico(x: F64, y: F64, z: F64) -> MagneticMoment {
-  MagneticMoment(x * 1e-12, y * 1e-12, z * 1e-12)
-}
-
-fn holder() -> MagneticMoment { pico(40.0, 0.0, -10.0) }
-
-fn specimen() -> MagneticMoment { pico(3000.0, -2000.0, 1000.0) }
-
-fn new_driver(scale: PerAxis<Scale> = simulated_scale) -> Magnetometer {
-  var driver = Magnetometer(Settings { scale, jump_limit: 10_000 })
-  driver.set_holder(holder())
-  driver
-}
 
 // Loads the chamber so that steps 1 to 5 have these counts, and keeps the steps that it's asked
 // for.
@@ -52,12 +40,12 @@ fn ending_at(drift: [Int; 3]) -> Script {
 }
 
 test "steady drift is taken out, and single readings carry on afterwards" {
-  var driver = new_driver(), script = drifting()
+  var driver = driver_with_holder(), script = drifting()
   run = driver.run(step => script.load(step), drift_limit)
   expect run.raw == pico(3040.0, -2000.0, 990.0)
   expect run.holder == holder() and driver.holder == holder()
-  expect run.moment == specimen()
-  expect run.positions == [specimen(); 4]
+  expect run.moment == strong_specimen()
+  expect run.positions == [strong_specimen(); 4]
   expect run.drift == PerAxis { x: 25, y: -15, z: 0 }
   expect run.scatter == 0.0
 
@@ -67,7 +55,7 @@ test "steady drift is taken out, and single readings carry on afterwards" {
 }
 
 test "each step is loaded once, in order, and then read" {
-  var driver = new_driver(), turns = List<Text>()
+  var driver = driver_with_holder(), turns = List<Text>()
   _ = driver.run(step => {
     expect Int(step) == turns.size and Serial.write.calls.size == turns.size
     turns.push(step.turn?.name else "empty")
@@ -79,7 +67,7 @@ test "each step is loaded once, in order, and then read" {
 
 test "a jump ends a run at once, and the next run needs no zero of its own" {
   jump_at = each(1..=5)
-  var driver = new_driver(), script = drifting()
+  var driver = driver_with_holder(), script = drifting()
   expect driver.run(step => {
     script.load(step)
     if Int(step) == jump_at { Serial.shift_flux(:z, 25_000) }
@@ -88,11 +76,11 @@ test "a jump ends a run at once, and the next run needs no zero of its own" {
   expect script.asked == RunStep.all[..jump_at + 1]
   expect driver.read().moment() fails FluxJump {}
 
-  expect driver.run(step => script.load(step), drift_limit).moment == specimen()
+  expect driver.run(step => script.load(step), drift_limit).moment == strong_specimen()
 }
 
 test "drift over the limit fails a run, whose zero and readings still count" {
-  var driver = new_driver(), script = ending_at([0, 0, 100])
+  var driver = driver_with_holder(), script = ending_at([0, 0, 100])
   expect driver.run(step => script.load(step), drift_limit).raw == pico(0.0, 0.0, -50.0)
 
   Serial.shift_flux(:x, 7)
@@ -105,16 +93,14 @@ test "drift over the limit fails a run, whose zero and readings still count" {
 }
 
 test "a reading that's out of range ends a run at once, even if it also jumped" {
-  var driver = new_driver(PerAxis<Scale>.same(1.0))
+  var driver = driver_with_holder(PerAxis<Scale>.same(1.0))
   var script = Script { counts: [[4, 0, 0], [0, each(5, 25_000), 0], [0; 3], [0; 3], [0; 3]] }
   expect driver.run(step => script.load(step), drift_limit) fails OutOfRange {}
   expect script.asked.size == 3 and Serial.write.calls.size == 3
 }
 
-data Stuck { step: RunStep }
-
 test "a failure to load ends a run with the script's own error" {
-  var driver = new_driver(), script = drifting()
+  var driver = driver_with_holder(), script = drifting()
   expect driver.run(step => {
     script.load(step)
     if step is :at_90 { fail Stuck { step } }
@@ -124,7 +110,7 @@ test "a failure to load ends a run with the script's own error" {
 }
 
 test "a line that closes before or after the request ends a run at once" {
-  var driver = new_driver(), script = drifting()
+  var driver = driver_with_holder(), script = drifting()
   expect driver.run(step => {
     script.load(step)
     if step is :at_90 {
@@ -135,14 +121,10 @@ test "a line that closes before or after the request ends a run at once" {
   expect script.asked.size == 3 and Serial.write.calls.size == 3
 }
 
-fn spoil(faults: [Fault]) {
-  for fault in faults { Serial.spoil_reply(fault) }
-}
-
 const garbled = Fault.garbled(6, 0x01)
 
 test "each step has its own retries, and isn't loaded again" {
-  var driver = new_driver(), script = drifting()
+  var driver = driver_with_holder(), script = drifting()
   run = driver.run(step => {
     script.load(step)
     if step is :empty_before { spoil([:late]) }
@@ -155,7 +137,7 @@ test "each step has its own retries, and isn't loaded again" {
 }
 
 test "a step that runs out of retries fails with its last error" {
-  var driver = new_driver(), script = drifting()
+  var driver = driver_with_holder(), script = drifting()
   expect driver.run(step => {
     script.load(step)
     if step is :at_90 { spoil([:lost, :lost, garbled]) }
@@ -166,7 +148,7 @@ test "a step that runs out of retries fails with its last error" {
 
 test "with no retries, one lost reply fails a run" {
   lost_at = each(0..=5)
-  var driver = new_driver()
+  var driver = driver_with_holder()
   expect driver.run(
     step => if Int(step) == lost_at { spoil([:lost]) },
     drift_limit,
@@ -176,17 +158,17 @@ test "with no retries, one lost reply fails a run" {
 }
 
 test "a flood of noise is retried" {
-  var driver = new_driver(), script = drifting()
+  var driver = driver_with_holder(), script = drifting()
   run = driver.run(step => {
     script.load(step)
     if step is :at_0 { spoil([:noise(List.filled(4097, u8(0)))]) }
   }, drift_limit)
 
-  expect run.moment == specimen() and Serial.write.calls.size == 7
+  expect run.moment == strong_specimen() and Serial.write.calls.size == 7
 }
 
 test "a jump behind a lost reply still ends a run" {
-  var driver = new_driver()
+  var driver = driver_with_holder()
   expect driver.run(step => {
     if step is :at_0 {
       Serial.shift_flux(:z, 25_000)
@@ -198,7 +180,7 @@ test "a jump behind a lost reply still ends a run" {
 }
 
 test "a cancellation isn't retried" {
-  var driver = new_driver()
+  var driver = driver_with_holder()
   expect driver.run(
     step => if step is :at_90 { Serial.read.answer_next(:canceled) },
     drift_limit,
@@ -208,7 +190,7 @@ test "a cancellation isn't retried" {
 
 test "a failure to load isn't retried, even if it's a line's error" {
   stuck_at = each(0..=5)
-  var driver = new_driver(), script = drifting()
+  var driver = driver_with_holder(), script = drifting()
   expect driver.run(step => {
     script.load(step)
     if Int(step) == stuck_at { fail LineError.no_reply }
@@ -218,7 +200,7 @@ test "a failure to load isn't retried, even if it's a line's error" {
 }
 
 test "a holder run takes nothing off, and its mean becomes the holder" {
-  var driver = new_driver()
+  var driver = driver_with_holder()
   driver.set_holder(pico(7.0, 7.0, 7.0))
   var script = Script { counts: [[46, 0, 10], [6, 40, 10], [-34, 0, 10], [6, -40, 10], [0, 0, 0]] }
   run = driver.holder_run(step => script.load(step), drift_limit)
@@ -234,7 +216,7 @@ test "a holder run takes nothing off, and its mean becomes the holder" {
 
 test "a holder run with a jump leaves the holder as it was" {
   jump_at = each(3, 5)
-  var driver = new_driver(), script = drifting()
+  var driver = driver_with_holder(), script = drifting()
   expect driver.holder_run(step => {
     script.load(step)
     if Int(step) == jump_at { Serial.shift_flux(:z, 25_000) }
@@ -244,17 +226,17 @@ test "a holder run with a jump leaves the holder as it was" {
   expect driver.read().moment() fails FluxJump {}
 
   driver.holder_run(step => script.load(step), drift_limit)
-  expect driver.holder == holder() + specimen()
+  expect driver.holder == holder() + strong_specimen()
 }
 
 test "so does one with too much drift" {
-  var driver = new_driver(), script = ending_at([0, -101, 0])
+  var driver = driver_with_holder(), script = ending_at([0, -101, 0])
   expect driver.holder_run(step => script.load(step), drift_limit) fails TooMuchDrift { .. }
   expect driver.holder == holder()
 }
 
 test "a holder run retries twice, unless it's told otherwise" {
-  var driver = new_driver()
+  var driver = driver_with_holder()
   spoil([:lost, :lost, :lost, :lost])
   expect driver.holder_run(_ => {}, drift_limit) fails :no_reply
   expect driver.holder_run(_ => {}, drift_limit, retries: 0) fails :no_reply
@@ -262,31 +244,30 @@ test "a holder run retries twice, unless it's told otherwise" {
 }
 
 test "whatever the line loses or delays, a holder run is right or changes no holder" {
-  var driver = new_driver()
+  var driver = driver_with_holder()
   simulate(() => {
     run = driver.holder_run(step => {
-      if step.turn is some(turn) { Serial.insert(specimen(), turn) } else { Serial.empty() }
+      if step.turn is some(turn) { Serial.insert(strong_specimen(), turn) } else { Serial.empty() }
       Serial.shift_flux(:x, 5)
     }, drift_limit) catch LineError(_) {
       expect driver.holder == holder()
       return
     }
 
-    expect run.positions == [specimen(); 4] and driver.holder == specimen()
+    expect run.positions == [strong_specimen(); 4] and driver.holder == strong_specimen()
   })
 }
 
 test "the largest steps, drift and limits are worked out exactly" {
-  scale = PerAxis<Scale>.same(2e-5)
-  var driver = Magnetometer(Settings { scale, jump_limit: 32_767 })
+  var driver = new_driver(PerAxis<Scale>.same(2e-5), jump_limit: 32_767)
   run = driver.run(
     step => {
       Serial.shift_flux(:x, 32_767)
       Serial.shift_flux(:y, -32_767)
       Serial.shift_flux(:z, if step is :empty_after { -32_767 } else { 32_767 })
     },
-    drift_limit: 1 << 56,
-    retries: 1 << 56,
+    drift_limit: no_limit,
+    retries: no_limit,
     readings: each(1, 99),
   )
   expect run.drift == PerAxis { x: 163_835, y: -163_835, z: 98_301 }

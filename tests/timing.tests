@@ -4,7 +4,8 @@
 import sim
 import tasks
 
-import ../magnetometer { Magnetometer, Serial, Settings, simulated_scale }
+import ../magnetometer { Serial }
+import ./helpers { no_limit, zeroed_driver }
 
 with magnetometer
 
@@ -21,15 +22,9 @@ SlowLine is Serial {
   }
 }
 
-fn zeroed() -> Magnetometer {
-  var driver = Magnetometer(Settings { scale: simulated_scale, jump_limit: 100 })
-  driver.zero()
-  driver
-}
-
 test "the driver gives up after 2 seconds, on a silent line or a stuck write" {
   sim.set_max_delay(0ms)
-  var driver = zeroed()
+  var driver = zeroed_driver(jump_limit: 100)
   start = Clock.monotonic()
   with Serial = each(SlowLine { read_pause: 1h }, SlowLine { write_pause: 1h }) {
     expect driver.read() fails :no_reply
@@ -40,7 +35,7 @@ test "the driver gives up after 2 seconds, on a silent line or a stuck write" {
 
 test "a reply may take longer than that, if no silence in it does" {
   sim.set_max_delay(0ms)
-  var driver = zeroed()
+  var driver = zeroed_driver(jump_limit: 100)
   Serial.shift_flux(:x, 5)
   with Serial = SlowLine { write_pause: 1999ms, read_pause: 1999ms } {
     expect driver.read().counts.x == 5
@@ -49,12 +44,12 @@ test "a reply may take longer than that, if no silence in it does" {
 
 test "a caller's deadline ends a run, however many retries it has left" {
   sim.set_max_delay(0ms)
-  var driver = zeroed(), loadings = 0
+  var driver = zeroed_driver(jump_limit: 100), loadings = 0
   start = Clock.monotonic()
   with Serial = SlowLine { read_pause: 1h } {
     expect tasks.within(
       5s,
-      () => driver.run(_ => loadings += 1, drift_limit: 0, retries: 1 << 56),
+      () => driver.run(_ => loadings += 1, drift_limit: 0, retries: no_limit),
     ) fails :canceled
   }
 

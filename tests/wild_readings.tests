@@ -6,36 +6,19 @@ import tasks
 
 import ../magnetometer {
   Axis, Change, Fault, FluxJump, JumpLimit, MagneticMoment, Magnetometer, OutOfRange, PerAxis,
-  RunStep, Scale, Serial, Settings, TooMuchDrift, simulated_scale,
+  RunStep, Scale, Serial, TooMuchDrift,
+}
+import ./helpers {
+  Stuck, drift_limit, new_driver, no_limit, on_z, pico, right, spoil, weak_specimen, xyz,
 }
 
 with magnetometer
-
-const drift_limit = 100
-const right = Fault.off_by(0, 0, 0)
-
-fn pico(x: F64, y: F64, z: F64) -> MagneticMoment {
-  MagneticMoment(x * 1e-12, y * 1e-12, z * 1e-12)
-}
-
-fn xyz(x: Int, y: Int, z: Int) -> PerAxis<Int> { PerAxis { x, y, z } }
-
-fn specimen() -> MagneticMoment { pico(20.0, 0.0, 0.0) }
-
-fn on_z(counts: Int) -> MagneticMoment { pico(0.0, 0.0, F64(counts)) }
-
-fn new_driver(
-  scale: PerAxis<Scale> = simulated_scale,
-  jump_limit: JumpLimit = 10_000,
-) -> Magnetometer {
-  Magnetometer(Settings { scale, jump_limit })
-}
 
 // Loads a moment at each turn, and spoils the first replies of one step.
 type Script {
   step: RunStep = :empty_before,
   faults: List<Fault> = [],
-  moment: MagneticMoment = specimen(),
+  moment: MagneticMoment = weak_specimen(),
   x_drift: Int = 0,
   loadings: Int = 0,
 }
@@ -44,15 +27,15 @@ fn Script.load(edit self, step: RunStep) {
   @loadings += 1
   if step.turn is some(turn) { Serial.insert(@moment, turn) } else { Serial.empty() }
   Serial.shift_flux(:x, @x_drift)
-  if step == @step {
-    for fault in @faults { Serial.spoil_reply(fault) }
-  }
+  if step == @step { spoil(@faults) }
 }
 
 test "a wild reading is outvoted" {
   var driver = new_driver(), script = Script { step: :at_0, faults: [right, :off_by(400, 0, 0)] }
   run = driver.run(step => script.load(step), drift_limit, readings: 3)
-  expect run.moment == specimen() and run.positions == [specimen(); 4] and run.scatter == 0.0
+  expect run.moment == weak_specimen()
+    and run.positions == [weak_specimen(); 4]
+    and run.scatter == 0.0
   expect Serial.write.calls.size == 18 and script.loadings == 6
 }
 
@@ -75,7 +58,7 @@ test "a wild reading anywhere in step 0 doesn't become the zero" {
   var driver = new_driver()
   var script = Script { faults: List.filled(each(0..3), right) + [:off_by(0, 0, 400)] }
   run = driver.run(step => script.load(step), drift_limit, readings: 3)
-  expect run.moment == specimen() and run.scatter == 0.0 and run.drift == xyz(0, 0, 0)
+  expect run.moment == weak_specimen() and run.scatter == 0.0 and run.drift == xyz(0, 0, 0)
   expect driver.read().counts == xyz(0, 0, 0)
 }
 
@@ -83,7 +66,7 @@ test "a wild last reading isn't the drift, but the next change is measured from 
   faults = [right, right, :off_by(500, 0, 0)]
   var driver = new_driver(), script = Script { step: :empty_after, faults, x_drift: 5 }
   run = driver.run(step => script.load(step), drift_limit, readings: 3)
-  expect run.moment == specimen() and run.drift == xyz(25, 0, 0)
+  expect run.moment == weak_specimen() and run.drift == xyz(25, 0, 0)
 
   reading = driver.read()
   expect reading.counts == xyz(25, 0, 0)
@@ -109,7 +92,7 @@ test "a holder run outvotes two wild readings of five" {
 test "each reading has its own retries" {
   faults: List<Fault> = [:lost, :lost, right, :lost, :lost, right, :lost, :lost]
   var driver = new_driver(), script = Script { step: :at_90, faults }
-  expect driver.run(step => script.load(step), drift_limit, readings: 3).moment == specimen()
+  expect driver.run(step => script.load(step), drift_limit, readings: 3).moment == weak_specimen()
   expect Serial.write.calls.size == 24 and script.loadings == 6
 }
 
@@ -160,26 +143,29 @@ test "one wild reading of any size gives the same moment or none" (
 ) {
   readings = if has_five { 5 } else { 3 }
   moment = pico(F64(counts[0]), F64(counts[1]), F64(counts[2]))
-  var driver = Magnetometer(Settings { scale: simulated_scale, jump_limit })
+  var driver = new_driver(jump_limit: jump_limit)
   var script = Script { moment }
-  steady = driver.run(step => script.load(step), 1 << 56, readings: readings) catch FluxJump {
+  steady = driver.run(step => script.load(step), no_limit, readings: readings) catch FluxJump {
     return
   }
 
   faults = List.filled(wild_at % readings, right) + [:off_by(wild[0], wild[1], wild[2])]
   script = Script { step: wild_step, faults, moment }
-  run = driver.run(step => script.load(step), 1 << 56, readings: readings) catch FluxJump { return }
+  run = driver.run(step => script.load(step), no_limit, readings: readings) catch FluxJump {
+    return
+  }
+
   expect run == steady
 }
 
 test "a wild reading that sends the counts the wrong way round gives no moment and no holder" {
   // Going to 40,000 looks like a clean -25,536, and the next two readings then count -40,536.
   sign = each(1, -1)
-  var driver = Magnetometer(Settings { scale: simulated_scale, jump_limit: 30_000 })
+  var driver = new_driver(jump_limit: 30_000)
   moment = pico(0.0, 0.0, F64(sign * 25_000))
   var script = Script { step: :at_0, faults: [:off_by(0, 0, sign * 15_000)], moment }
-  expect driver.run(step => script.load(step), 1 << 56, readings: 3) fails FluxJump {}
-  expect driver.holder_run(step => script.load(step), 1 << 56, readings: 3) fails FluxJump {}
+  expect driver.run(step => script.load(step), no_limit, readings: 3) fails FluxJump {}
+  expect driver.holder_run(step => script.load(step), no_limit, readings: 3) fails FluxJump {}
   expect driver.holder == MagneticMoment.zero()
 
   expect driver.run(step => script.load(step), drift_limit, readings: 3) fails FluxJump {}
@@ -288,7 +274,7 @@ test "no wild reading hides a leap from one step to the next, in the run or afte
   expect driver.holder_run(step => {
     script.load(step)
     if step == leap_step { Serial.shift_flux(axis, leap) }
-  }, 1 << 56, readings: readings) fails FluxJump {}
+  }, no_limit, readings: readings) fails FluxJump {}
 
   expect script.loadings <= Int(leap_step) + 1
   expect driver.read().moment() fails FluxJump {}
@@ -317,22 +303,20 @@ test "after a loading that fails, a reading that's a turn out doesn't become the
   var driver = new_driver(jump_limit: 30_000)
   var script = Script { step: :at_0, faults, moment: on_z(25_000) }
   expect driver.run(step => {
-    if step is :at_90 { fail Stuck {} }
+    if step is :at_90 { fail Stuck { step } }
     script.load(step)
-  }, drift_limit, readings: 3) fails Stuck {}
+  }, drift_limit, readings: 3) fails Stuck { step: :at_90 }
 
   Serial.empty()
   expect driver.measure_holder() fails FluxJump {}
   expect driver.holder == MagneticMoment.zero()
 }
 
-data Stuck {}
-
 // Returns a driver whose run has outvoted its very last reply.
 fn after_wild_end(jump_limit: JumpLimit, offset: Int) -> Magnetometer {
   var driver = new_driver(jump_limit: jump_limit)
   var script = Script { step: :empty_after, faults: [right, right, :off_by(0, 0, offset)] }
-  expect driver.run(step => script.load(step), drift_limit, readings: 3).moment == specimen()
+  expect driver.run(step => script.load(step), drift_limit, readings: 3).moment == weak_specimen()
   driver
 }
 
@@ -438,14 +422,14 @@ test "however a run ends, one wild reading never makes the next moment wrong" (
   var jump_limit: JumpLimit = max(movement.abs(), wild.abs())
   for shift in shifts { jump_limit = max(jump_limit, shift.abs()) }
   var driver = new_driver(jump_limit: jump_limit), flux = 0
-  for fault in faults { Serial.spoil_reply(fault) }
+  spoil(faults)
   _ = driver.run(
     step => {
-      if is_stuck and Serial.write.calls.size == replies { fail Stuck {} }
+      if is_stuck and Serial.write.calls.size == replies { fail Stuck { step } }
       Serial.shift_flux(axis, shifts[Int(step)])
       flux += shifts[Int(step)]
     },
-    1 << 56,
+    no_limit,
     retries: 0,
     readings: readings,
   ) catch _ {}
@@ -477,7 +461,7 @@ fn Script.load_with_shift(edit self, step: RunStep, counts: Int) {
 test "a run can take 99 readings at each step, and outvote 49" {
   var driver = new_driver()
   var script = Script { step: :at_0, faults: List.filled(each(0, 49), Fault.off_by(400, 0, 0)) }
-  expect driver.run(step => script.load(step), drift_limit, readings: 99).moment == specimen()
+  expect driver.run(step => script.load(step), drift_limit, readings: 99).moment == weak_specimen()
   expect Serial.write.calls.size == 594 and script.loadings == 6
 }
 
