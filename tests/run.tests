@@ -8,36 +8,9 @@ import ./helpers {
   Stuck, drift_limit, driver_with_holder, holder, new_driver, no_limit, pico, spoil,
   strong_specimen,
 }
+import ./loading { CountsScript, drifting, ending_at }
 
 with magnetometer
-
-// Loads the chamber so that steps 1 to 5 have these counts, and keeps the steps that it's asked
-// for.
-type Script { counts: [[Int; 3]; 5], asked: List<RunStep> = [] }
-
-fn Script.load(edit self, step: RunStep) {
-  @asked.push(step)
-  if step is :empty_before { return Serial.empty() }
-  [x, y, z] = @counts[Int(step) - 1]
-  Serial.insert(pico(F64(x), F64(y), F64(z)))
-}
-
-// The specimen on its holder, with a drift of (5, -3, 0) at each step.
-fn drifting() -> Script {
-  Script {
-    counts: [
-      [3045, -2003, 990],
-      [2010, 3034, 990],
-      [-3025, 1991, 990],
-      [-1980, -3052, 990],
-      [25, -15, 0],
-    ],
-  }
-}
-
-fn ending_at(drift: [Int; 3]) -> Script {
-  Script { counts: [[0; 3], [0; 3], [0; 3], [0; 3], drift] }
-}
 
 test "steady drift is taken out, and single readings carry on afterwards" {
   var driver = driver_with_holder(), script = drifting()
@@ -94,7 +67,7 @@ test "drift over the limit fails a run, whose zero and readings still count" {
 
 test "a reading that's out of range ends a run at once, even if it also jumped" {
   var driver = driver_with_holder(PerAxis<Scale>.same(1.0))
-  var script = Script { counts: [[4, 0, 0], [0, each(5, 25_000), 0], [0; 3], [0; 3], [0; 3]] }
+  var script = CountsScript { counts: [[4, 0, 0], [0, each(5, 25_000), 0], [0; 3], [0; 3], [0; 3]] }
   expect driver.run(step => script.load(step), drift_limit) fails OutOfRange {}
   expect script.asked.size == 3 and Serial.write.calls.size == 3
 }
@@ -202,7 +175,10 @@ test "a failure to load isn't retried, even if it's a line's error" {
 test "a holder run takes nothing off, and its mean becomes the holder" {
   var driver = driver_with_holder()
   driver.set_holder(pico(7.0, 7.0, 7.0))
-  var script = Script { counts: [[46, 0, 10], [6, 40, 10], [-34, 0, 10], [6, -40, 10], [0, 0, 0]] }
+  var script = CountsScript {
+    counts: [[46, 0, 10], [6, 40, 10], [-34, 0, 10], [6, -40, 10], [0, 0, 0]],
+  }
+
   run = driver.holder_run(step => script.load(step), drift_limit)
   expect run.positions
     == [pico(46.0, 0.0, 10.0), pico(40.0, -6.0, 10.0), pico(34.0, 0.0, 10.0), pico(40.0, 6.0, 10.0)]

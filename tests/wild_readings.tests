@@ -11,27 +11,13 @@ import ../magnetometer {
 import ./helpers {
   Stuck, drift_limit, new_driver, no_limit, on_z, pico, right, spoil, weak_specimen, xyz,
 }
+import ./loading { TurningScript }
 
 with magnetometer
 
-// Loads a moment at each turn, and spoils the first replies of one step.
-type Script {
-  step: RunStep = :empty_before,
-  faults: List<Fault> = [],
-  moment: MagneticMoment = weak_specimen(),
-  x_drift: Int = 0,
-  loadings: Int = 0,
-}
-
-fn Script.load(edit self, step: RunStep) {
-  @loadings += 1
-  if step.turn is some(turn) { Serial.insert(@moment, turn) } else { Serial.empty() }
-  Serial.shift_flux(:x, @x_drift)
-  if step == @step { spoil(@faults) }
-}
-
 test "a wild reading is outvoted" {
-  var driver = new_driver(), script = Script { step: :at_0, faults: [right, :off_by(400, 0, 0)] }
+  var driver = new_driver()
+  var script = TurningScript { step: :at_0, faults: [right, :off_by(400, 0, 0)] }
   run = driver.run(step => script.load(step), drift_limit, readings: 3)
   expect run.moment == weak_specimen()
     and run.positions == [weak_specimen(); 4]
@@ -40,7 +26,7 @@ test "a wild reading is outvoted" {
 }
 
 test "unless it's told otherwise, a run reads once at each step, and believes it" {
-  var driver = new_driver(), script = Script { step: :at_0, faults: [:off_by(400, 0, 0)] }
+  var driver = new_driver(), script = TurningScript { step: :at_0, faults: [:off_by(400, 0, 0)] }
   run = driver.run(step => script.load(step), drift_limit)
   expect run.moment == pico(120.0, 0.0, 0.0) and run.scatter.is_near(200e-12, 1e-24)
   expect Serial.write.calls.size == 6
@@ -48,7 +34,7 @@ test "unless it's told otherwise, a run reads once at each step, and believes it
 
 test "each axis is voted on by itself" {
   faults: List<Fault> = [:off_by(1, 5, -3), :off_by(-1, 0, 7), :off_by(280, -2, 0)]
-  var driver = new_driver(), script = Script { step: :at_0, faults }
+  var driver = new_driver(), script = TurningScript { step: :at_0, faults }
   run = driver.run(step => script.load(step), drift_limit, readings: 3)
   expect run.positions[0] == pico(21.0, 0.0, 0.0) and run.moment == pico(20.25, 0.0, 0.0)
   expect run.scatter.is_near(0.5e-12, 1e-26)
@@ -56,7 +42,7 @@ test "each axis is voted on by itself" {
 
 test "a wild reading anywhere in step 0 doesn't become the zero" {
   var driver = new_driver()
-  var script = Script { faults: List.filled(each(0..3), right) + [:off_by(0, 0, 400)] }
+  var script = TurningScript { faults: List.filled(each(0..3), right) + [:off_by(0, 0, 400)] }
   run = driver.run(step => script.load(step), drift_limit, readings: 3)
   expect run.moment == weak_specimen() and run.scatter == 0.0 and run.drift == xyz(0, 0, 0)
   expect driver.read().counts == xyz(0, 0, 0)
@@ -64,7 +50,7 @@ test "a wild reading anywhere in step 0 doesn't become the zero" {
 
 test "a wild last reading isn't the drift, but the next change is measured from it" {
   faults = [right, right, :off_by(500, 0, 0)]
-  var driver = new_driver(), script = Script { step: :empty_after, faults, x_drift: 5 }
+  var driver = new_driver(), script = TurningScript { step: :empty_after, faults, x_drift: 5 }
   run = driver.run(step => script.load(step), drift_limit, readings: 3)
   expect run.moment == weak_specimen() and run.drift == xyz(25, 0, 0)
 
@@ -75,7 +61,7 @@ test "a wild last reading isn't the drift, but the next change is measured from 
 
 test "two wild readings of three are the drift" {
   faults = [right, :off_by(500, 0, 0), :off_by(500, 0, 0)]
-  var driver = new_driver(), script = Script { step: :empty_after, faults, x_drift: 5 }
+  var driver = new_driver(), script = TurningScript { step: :empty_after, faults, x_drift: 5 }
   expect driver.run(step => script.load(step), drift_limit, readings: 3) fails TooMuchDrift {
     drift: xyz(525, 0, 0),
   }
@@ -84,26 +70,27 @@ test "two wild readings of three are the drift" {
 test "a holder run outvotes two wild readings of five" {
   holder = pico(40.0, 0.0, 10.0)
   faults = [Fault.off_by(0, 300, 0), right, right, :off_by(0, 900, 0)]
-  var driver = new_driver(), script = Script { step: :at_180, faults, moment: holder }
+  var driver = new_driver(), script = TurningScript { step: :at_180, faults, moment: holder }
   run = driver.holder_run(step => script.load(step), drift_limit, readings: 5)
   expect driver.holder == holder and run.scatter == 0.0 and Serial.write.calls.size == 30
 }
 
 test "each reading has its own retries" {
   faults: List<Fault> = [:lost, :lost, right, :lost, :lost, right, :lost, :lost]
-  var driver = new_driver(), script = Script { step: :at_90, faults }
+  var driver = new_driver(), script = TurningScript { step: :at_90, faults }
   expect driver.run(step => script.load(step), drift_limit, readings: 3).moment == weak_specimen()
   expect Serial.write.calls.size == 24 and script.loadings == 6
 }
 
 test "one reading that runs out of retries fails the run" {
-  var driver = new_driver(), script = Script { step: :at_90, faults: [right, :lost, :lost, :lost] }
+  var driver = new_driver()
+  var script = TurningScript { step: :at_90, faults: [right, :lost, :lost, :lost] }
   expect driver.run(step => script.load(step), drift_limit, readings: 3) fails :no_reply
   expect Serial.write.calls.size == 10 and script.loadings == 3
 }
 
 test "after a failure in step 0, its first good reply stands as the zero" {
-  var driver = new_driver(), script = Script { faults: [:off_by(0, 0, 400), right, :lost] }
+  var driver = new_driver(), script = TurningScript { faults: [:off_by(0, 0, 400), right, :lost] }
   expect driver.run(step => script.load(step), drift_limit, retries: 0, readings: 3) fails :no_reply
   expect Serial.write.calls.size == 3
   expect driver.read().counts == xyz(0, 0, -400)
@@ -111,7 +98,7 @@ test "after a failure in step 0, its first good reply stands as the zero" {
 
 test "after a failure in step 1, the middle of step 0 is the zero" {
   faults = [Fault.off_by(0, 0, 400), right, right, :lost]
-  var driver = new_driver(), script = Script { faults }
+  var driver = new_driver(), script = TurningScript { faults }
   expect driver.run(step => script.load(step), drift_limit, retries: 0, readings: 3) fails :no_reply
   expect driver.read().counts == xyz(20, 0, 0)
 }
@@ -119,7 +106,7 @@ test "after a failure in step 1, the middle of step 0 is the zero" {
 test "a reading that's wild enough to be a flux jump ends a run at once, at any step" {
   wild_step = each(RunStep.all)
   var driver = new_driver()
-  var script = Script { step: wild_step, faults: [right, :off_by(0, 0, 10_001)] }
+  var script = TurningScript { step: wild_step, faults: [right, :off_by(0, 0, 10_001)] }
   expect driver.holder_run(step => script.load(step), drift_limit, readings: 3) fails FluxJump {}
   expect Serial.write.calls.size == 3 * Int(wild_step) + 2
   expect driver.holder == MagneticMoment.zero() and not driver.read().is_clean
@@ -128,7 +115,7 @@ test "a reading that's wild enough to be a flux jump ends a run at once, at any 
 test "so does one that's out of range" {
   wild_step = each(RunStep.all)
   var driver = new_driver(PerAxis<Scale>.same(0.1))
-  var script = Script { step: wild_step, faults: [right, :off_by(0, 0, 41)] }
+  var script = TurningScript { step: wild_step, faults: [right, :off_by(0, 0, 41)] }
   expect driver.run(step => script.load(step), drift_limit, readings: 3) fails OutOfRange {}
   expect Serial.write.calls.size == 3 * Int(wild_step) + 2
 }
@@ -144,13 +131,13 @@ test "one wild reading of any size gives the same moment or none" (
   readings = if has_five { 5 } else { 3 }
   moment = pico(F64(counts[0]), F64(counts[1]), F64(counts[2]))
   var driver = new_driver(jump_limit: jump_limit)
-  var script = Script { moment }
+  var script = TurningScript { moment }
   steady = driver.run(step => script.load(step), no_limit, readings: readings) catch FluxJump {
     return
   }
 
   faults = List.filled(wild_at % readings, right) + [:off_by(wild[0], wild[1], wild[2])]
-  script = Script { step: wild_step, faults, moment }
+  script = TurningScript { step: wild_step, faults, moment }
   run = driver.run(step => script.load(step), no_limit, readings: readings) catch FluxJump {
     return
   }
@@ -163,7 +150,7 @@ test "a wild reading that sends the counts the wrong way round gives no moment a
   sign = each(1, -1)
   var driver = new_driver(jump_limit: 30_000)
   moment = pico(0.0, 0.0, F64(sign * 25_000))
-  var script = Script { step: :at_0, faults: [:off_by(0, 0, sign * 15_000)], moment }
+  var script = TurningScript { step: :at_0, faults: [:off_by(0, 0, sign * 15_000)], moment }
   expect driver.run(step => script.load(step), no_limit, readings: 3) fails FluxJump {}
   expect driver.holder_run(step => script.load(step), no_limit, readings: 3) fails FluxJump {}
   expect driver.holder == MagneticMoment.zero()
@@ -172,7 +159,7 @@ test "a wild reading that sends the counts the wrong way round gives no moment a
 }
 
 test "two steps may not be further apart than the limit, even if no reading is flagged" {
-  var driver = new_driver(), script = Script { moment: on_z(18_000) }
+  var driver = new_driver(), script = TurningScript { moment: on_z(18_000) }
   expect driver.run(step => {
     script.load(step)
     if step is :at_0 { Serial.spoil_reply(:off_by(0, 0, -9000)) }
@@ -183,7 +170,7 @@ test "two steps may not be further apart than the limit, even if no reading is f
 test "a jump that a wild reading splits in two doesn't get into the holder" {
   (offset, requests) = each((-400, 9), (0, 7))
   var driver = new_driver(jump_limit: 1000)
-  var script = Script { step: :at_90, faults: [:off_by(0, 0, offset)] }
+  var script = TurningScript { step: :at_90, faults: [:off_by(0, 0, offset)] }
   expect driver.holder_run(step => {
     script.load(step)
     if step is :at_90 { Serial.shift_flux(:z, 1200) }
@@ -196,7 +183,7 @@ test "a jump that a wild reading splits in two doesn't get into the holder" {
 
 test "a hidden turn ends a run at once, and nothing is clean until the next zero" {
   var driver = new_driver(jump_limit: 30_000)
-  var script = Script { step: :at_0, faults: [:off_by(0, 0, 15_000)], moment: on_z(25_000) }
+  var script = TurningScript { step: :at_0, faults: [:off_by(0, 0, 15_000)], moment: on_z(25_000) }
   any_drift_limit = each(100, 100_000)
   expect driver.run(step => script.load(step), any_drift_limit, readings: 3) fails FluxJump {}
   expect Serial.write.calls.size == 6 and script.loadings == 2
@@ -215,18 +202,18 @@ test "a hidden turn ends a run at once, and nothing is clean until the next zero
 }
 
 // Each step of 1,000 or so into or out of the chamber is read as two smaller ones.
-fn Script.load_with_split_ends(edit self, step: RunStep) {
+fn TurningScript.load_with_split_ends(edit self, step: RunStep) {
   @load(step)
   if step is :at_0 { Serial.spoil_reply(:off_by(0, 0, -400)) }
   if step is :empty_after { Serial.spoil_reply(:off_by(0, 0, 400)) }
 }
 
 test "a step may be exactly the jump limit from the one before, and no further" {
-  var driver = new_driver(jump_limit: 1000), script = Script { moment: on_z(1000) }
+  var driver = new_driver(jump_limit: 1000), script = TurningScript { moment: on_z(1000) }
   run = driver.run(step => script.load_with_split_ends(step), drift_limit, readings: 3)
   expect run.moment == on_z(1000) and run.scatter == 0.0 and Serial.write.calls.size == 18
 
-  script = Script { moment: on_z(1001) }
+  script = TurningScript { moment: on_z(1001) }
   expect driver.run(
     step => script.load_with_split_ends(step),
     drift_limit,
@@ -237,7 +224,12 @@ test "a step may be exactly the jump limit from the one before, and no further" 
 
 test "a wild reading may be over the jump limit from the step before, and still be outvoted" {
   var driver = new_driver()
-  var script = Script { step: :at_0, faults: [right, :off_by(0, 0, 2000)], moment: on_z(9000) }
+  var script = TurningScript {
+    step: :at_0,
+    faults: [right, :off_by(0, 0, 2000)],
+    moment: on_z(9000),
+  }
+
   run = driver.run(step => script.load(step), drift_limit, readings: 3)
   expect run.moment == on_z(9000) and run.scatter == 0.0
 }
@@ -270,7 +262,7 @@ test "no wild reading hides a leap from one step to the next, in the run or afte
     each((wild_at % (6 * readings), Int(wild)), (leap_at - 1, leap / 2), (leap_at, -(leap / 2)))
   faults = List.filled(at, right) + [off_along(axis, offset)]
   var driver = new_driver(jump_limit: jump_limit)
-  var script = Script { faults, moment: MagneticMoment.zero() }
+  var script = TurningScript { faults, moment: MagneticMoment.zero() }
   expect driver.holder_run(step => {
     script.load(step)
     if step == leap_step { Serial.shift_flux(axis, leap) }
@@ -285,7 +277,7 @@ test "after a step that's cut short, a reading that's a turn out gives no moment
   is_wild = each(true, false)
   first = if is_wild { Fault.off_by(0, 0, 15_000) } else { right }
   var driver = new_driver(jump_limit: 30_000)
-  var script = Script { step: :at_0, faults: [first, right, :lost], moment: on_z(25_000) }
+  var script = TurningScript { step: :at_0, faults: [first, right, :lost], moment: on_z(25_000) }
   expect driver.run(step => script.load(step), drift_limit, retries: 0, readings: 3) fails :no_reply
   expect Serial.write.calls.size == 6
 
@@ -301,7 +293,7 @@ test "after a step that's cut short, a reading that's a turn out gives no moment
 test "after a loading that fails, a reading that's a turn out doesn't become the holder" {
   faults = [right, right, :off_by(0, 0, 15_000)]
   var driver = new_driver(jump_limit: 30_000)
-  var script = Script { step: :at_0, faults, moment: on_z(25_000) }
+  var script = TurningScript { step: :at_0, faults, moment: on_z(25_000) }
   expect driver.run(step => {
     if step is :at_90 { fail Stuck { step } }
     script.load(step)
@@ -315,7 +307,7 @@ test "after a loading that fails, a reading that's a turn out doesn't become the
 // Returns a driver whose run has outvoted its very last reply.
 fn after_wild_end(jump_limit: JumpLimit, offset: Int) -> Magnetometer {
   var driver = new_driver(jump_limit: jump_limit)
-  var script = Script { step: :empty_after, faults: [right, right, :off_by(0, 0, offset)] }
+  var script = TurningScript { step: :empty_after, faults: [right, right, :off_by(0, 0, offset)] }
   expect driver.run(step => script.load(step), drift_limit, readings: 3).moment == weak_specimen()
   driver
 }
@@ -380,7 +372,7 @@ const coarse = PerAxis<Scale>.same(0.1)
 test "a reading that's out of range is still the first after a run" {
   counts = each(50, 51)
   var driver = new_driver(coarse, jump_limit: 50)
-  var script = Script { step: :empty_after, faults: [right, right, :off_by(0, 0, 10)] }
+  var script = TurningScript { step: :empty_after, faults: [right, right, :off_by(0, 0, 10)] }
   _ = driver.run(step => script.load(step), drift_limit, readings: 3)
   Serial.insert(on_z(counts))
   expect driver.read() fails OutOfRange {}
@@ -442,7 +434,7 @@ test "however a run ends, one wild reading never makes the next moment wrong" (
 }
 
 test "a small flux shift passes for drift, and only the scatter or a small drift limit shows it" {
-  var driver = new_driver(), script = Script {}
+  var driver = new_driver(), script = TurningScript {}
   run = driver.holder_run(step => script.load_with_shift(step, 100), drift_limit, readings: 3)
   expect driver.holder == pico(20.0, 0.0, 50.0) and run.scatter.is_near(25.8e-12, 0.05e-12)
 
@@ -453,14 +445,18 @@ test "a small flux shift passes for drift, and only the scatter or a small drift
   ) fails TooMuchDrift { drift: xyz(0, 0, 100) }
 }
 
-fn Script.load_with_shift(edit self, step: RunStep, counts: Int) {
+fn TurningScript.load_with_shift(edit self, step: RunStep, counts: Int) {
   @load(step)
   if step is :at_0 { Serial.shift_flux(:z, counts) }
 }
 
 test "a run can take 99 readings at each step, and outvote 49" {
   var driver = new_driver()
-  var script = Script { step: :at_0, faults: List.filled(each(0, 49), Fault.off_by(400, 0, 0)) }
+  var script = TurningScript {
+    step: :at_0,
+    faults: List.filled(each(0, 49), Fault.off_by(400, 0, 0)),
+  }
+
   expect driver.run(step => script.load(step), drift_limit, readings: 99).moment == weak_specimen()
   expect Serial.write.calls.size == 594 and script.loadings == 6
 }
