@@ -203,27 +203,18 @@ fn moment_of(femto: [Int]) -> MagneticMoment {
 fn per_axis(counts: Triple) -> PerAxis<Int> { PerAxis { x: counts[0], y: counts[1], z: counts[2] } }
 
 fn carry_out(edit driver: Magnetometer, plan: Plan, last_request: Int, edit loadings: Int) -> Run {
-  if plan.is_holder_run {
-    driver.holder_run(
-      step => {
-        loadings += 1
-        plan.load(step, last_request)
-      },
-      plan.drift_limit,
-      plan.retries,
-      plan.readings,
-    )
-  } else {
-    driver.run(
-      step => {
-        loadings += 1
-        plan.load(step, last_request)
-      },
-      plan.drift_limit,
-      plan.retries,
-      plan.readings,
-    )
+  plan.start(edit driver, step => {
+    loadings += 1
+    plan.load(step, last_request)
+  })
+}
+
+fn Plan.start(self, edit driver: Magnetometer, load: fn(RunStep)) -> Run {
+  if @is_holder_run {
+    return driver.holder_run(load, @drift_limit, @retries, @readings)
   }
+
+  driver.run(load, @drift_limit, @retries, @readings)
 }
 
 // Makes one single call of both the driver and the model, and compares them.
