@@ -41,7 +41,7 @@ test "the holder's moment can be subtracted and added back" (a: [Femto; 3], b: [
   expect (moment - holder) + holder == moment
 }
 
-test "that holds for moments of very different sizes, where plain floats fail" {
+test "a holder adds back for moments of very different sizes, where plain floats fail" {
   sizes = [
     0.0,
     1e-15,
@@ -67,7 +67,7 @@ test "that holds for moments of very different sizes, where plain floats fail" {
   expect plain_failures > 0
 }
 
-test "that holds for sums, differences and negations too" (a: [Femto; 3], b: [Femto; 3]) {
+test "a holder adds back for sums, differences and negations" (a: [Femto; 3], b: [Femto; 3]) {
   // Halves keep the results in range.
   first = from_whole([a[0] / 2, a[1] / 2, a[2] / 2])
   second = from_whole([b[0] / 2, b[1] / 2, b[2] / 2])
@@ -77,7 +77,7 @@ test "that holds for sums, differences and negations too" (a: [Femto; 3], b: [Fe
   }
 }
 
-test "a mean comes back exactly once it's rounded, and all but its last digits do before" {
+test "a holder adds back exactly to a rounded mean, and all but the last digits of another" {
   mean = MagneticMoment(1e-12, 2e-12, 1e-9) / 3
   holder = MagneticMoment(1e-6, 1e-9, 4e-11)
   expect (mean.rounded() - holder) + holder == mean.rounded()

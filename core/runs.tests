@@ -7,7 +7,7 @@ fn only_drift(drift: PerAxis<Int>) -> [PerAxis<Int>; 5] {
   [nothing, nothing, nothing, nothing, drift]
 }
 
-test "each axis has its own scale, and fifths of a count are kept" {
+test "a run scales each axis by itself, and keeps fifths of a count" {
   counts = [xyz(101, -25, -1), xyz(-48, -50, -1), xyz(-99, 26, 0), xyz(53, 50, 0), xyz(3, 0, 0)]
   scale = PerAxis<Scale> { x: 1e-12, y: -2e-12, z: 1e-15 }
   run = from_counts(counts, 100, scale, MagneticMoment.zero())
@@ -27,7 +27,7 @@ test "a drift of exactly the limit is taken out" {
   expect run.moment == pico(0.0, 0.0, -50.0)
 }
 
-test "one count more is too much, on any axis and in either direction" {
+test "a drift of one count over the limit is too much, on any axis and in either direction" {
   over = each(101, -101)
   drift = each(xyz(over, 0, 0), xyz(0, over, 0), xyz(0, 0, over))
   expect from_counts(only_drift(drift), 100, pico_scale, MagneticMoment.zero()) fails TooMuchDrift(

@@ -1,6 +1,6 @@
 import ../tests/helpers { xyz }
 
-test "each axis has its own middle" {
+test "each axis has its own middle reading" {
   expect middle([xyz(21, 5, -3), xyz(19, 0, 7), xyz(300, -2, 0)]) == xyz(21, 0, 0)
 }
 

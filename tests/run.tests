@@ -96,7 +96,7 @@ test "a line that closes before or after the request ends a run at once" {
 
 const garbled = Fault.garbled(6, 0x01)
 
-test "each step has its own retries, and isn't loaded again" {
+test "each step of a run has its own retries, and isn't loaded again" {
   var driver = driver_with_holder(), script = drifting()
   run = driver.run(step => {
     script.load(step)
@@ -130,7 +130,7 @@ test "with no retries, one lost reply fails a run" {
   expect Serial.write.calls.size == lost_at + 1
 }
 
-test "a flood of noise is retried" {
+test "a run retries after a flood of noise" {
   var driver = driver_with_holder(), script = drifting()
   run = driver.run(step => {
     script.load(step)
@@ -152,7 +152,7 @@ test "a jump behind a lost reply still ends a run" {
   expect Serial.write.calls.size == 3
 }
 
-test "a cancellation isn't retried" {
+test "a run doesn't retry after a cancellation" {
   var driver = driver_with_holder()
   expect driver.run(
     step => if step is :at_90 { Serial.read.answer_next(:canceled) },
@@ -205,7 +205,7 @@ test "a holder run with a jump leaves the holder as it was" {
   expect driver.holder == holder() + strong_specimen()
 }
 
-test "so does one with too much drift" {
+test "a holder run with too much drift leaves the holder as it was" {
   var driver = driver_with_holder(), script = ending_at([0, -101, 0])
   expect driver.holder_run(step => script.load(step), drift_limit) fails TooMuchDrift { .. }
   expect driver.holder == holder()
@@ -234,7 +234,7 @@ test "whatever the line loses or delays, a holder run is right or changes no hol
   })
 }
 
-test "the largest steps, drift and limits are worked out exactly" {
+test "a run with the largest steps, drift and limits is worked out exactly" {
   var driver = new_driver(PerAxis<Scale>.same(2e-5), jump_limit: 32_767)
   run = driver.run(
     step => {

@@ -33,7 +33,7 @@ test "the driver gives up after 2 seconds, on a silent line or a stuck write" {
   expect Clock.monotonic() - start == 2s
 }
 
-test "a reply may take longer than that, if no silence in it does" {
+test "a reply may take longer than 2 seconds, if no silence in it does" {
   sim.set_max_delay(0ms)
   var driver = zeroed_driver(jump_limit: 100)
   Serial.shift_flux(:x, 5)

@@ -32,7 +32,7 @@ test "unless it's told otherwise, a run reads once at each step, and believes it
   expect Serial.write.calls.size == 6
 }
 
-test "each axis is voted on by itself" {
+test "a step's readings are voted on one axis at a time" {
   faults: List<Fault> = [:off_by(1, 5, -3), :off_by(-1, 0, 7), :off_by(280, -2, 0)]
   var driver = new_driver(), script = TurningScript { step: :at_0, faults }
   run = driver.run(step => script.load(step), drift_limit, readings: 3)
@@ -59,7 +59,7 @@ test "a wild last reading isn't the drift, but the next change is measured from 
   expect reading.changes == PerAxis<Change> { x: -500, y: 0, z: 0 }
 }
 
-test "two wild readings of three are the drift" {
+test "two wild readings of three in the last step are taken for drift" {
   faults = [right, :off_by(500, 0, 0), :off_by(500, 0, 0)]
   var driver = new_driver(), script = TurningScript { step: :empty_after, faults, x_drift: 5 }
   expect driver.run(step => script.load(step), drift_limit, readings: 3) fails TooMuchDrift {
@@ -112,7 +112,7 @@ test "a reading that's wild enough to be a flux jump ends a run at once, at any 
   expect driver.holder == MagneticMoment.zero() and not driver.read().is_clean
 }
 
-test "so does one that's out of range" {
+test "a wild reading that's out of range ends a run at once, at any step" {
   wild_step = each(RunStep.all)
   var driver = new_driver(PerAxis<Scale>.same(0.1))
   var script = TurningScript { step: wild_step, faults: [right, :off_by(0, 0, 41)] }
@@ -322,7 +322,7 @@ test "a good run's wild last reading can't put the next moment a turn out" {
   }
 }
 
-test "only the first reading after a run has to be near its last step" {
+test "only the first reading after a run has to be within the jump limit of its last step" {
   var driver = after_wild_end(30_000, -15_000)
   for counts in [10_000, 35_000] {
     Serial.insert(on_z(counts))
@@ -330,7 +330,7 @@ test "only the first reading after a run has to be near its last step" {
   }
 }
 
-test "that reading may be exactly the jump limit from the last step" {
+test "the first reading after a run may be exactly the jump limit from its last step" {
   var driver = after_wild_end(1000, 400)
   Serial.insert(on_z(1000))
   reading = driver.read()
@@ -338,7 +338,7 @@ test "that reading may be exactly the jump limit from the last step" {
   expect reading.moment() == on_z(1000)
 }
 
-test "it may be no further, whatever comes first that gets no reply" {
+test "a call that gets no reply doesn't let the next reading go too far from a run's last step" {
   var driver = after_wild_end(1000, 400)
   first = each("nothing", "read", "measure_holder", "zero", "run")
   if first != "nothing" { Serial.spoil_reply(:lost) }
@@ -358,7 +358,7 @@ test "it may be no further, whatever comes first that gets no reply" {
   expect not reading.is_flux_jump() and reading.moment() fails FluxJump {}
 }
 
-test "a new zero forgets the last step" {
+test "a new zero forgets a run's last step" {
   var driver = after_wild_end(1000, 400)
   Serial.shift_flux(:z, 5000)
   driver.zero()
@@ -461,7 +461,7 @@ test "a run can take 99 readings at each step, and outvote 49" {
   expect Serial.write.calls.size == 594 and script.loadings == 6
 }
 
-test "any other number of readings is refused before anything is loaded or sent" {
+test "a number of readings that's even or out of range is refused before any load or request" {
   sim.allow_panics(1)
   readings: Int = each(0, 2, 101, -1)
   is_holder_run = each(false, true)
