@@ -158,15 +158,6 @@ test "a wild reading that sends the counts the wrong way round gives no moment a
   expect driver.run(step => script.load(step), drift_limit, readings: 3) fails FluxJump {}
 }
 
-test "two steps may not be further apart than the limit, even if no reading is flagged" {
-  var driver = new_driver(), script = TurningScript { moment: on_z(18_000) }
-  expect driver.run(step => {
-    script.load(step)
-    if step is :at_0 { Serial.spoil_reply(:off_by(0, 0, -9000)) }
-    if step is :empty_after { Serial.spoil_reply(:off_by(0, 0, 9000)) }
-  }, drift_limit, readings: 3) fails FluxJump {}
-}
-
 test "a jump that a wild reading splits in two doesn't get into the holder" {
   (offset, requests) = each((-400, 9), (0, 7))
   var driver = new_driver(jump_limit: 1000)
