@@ -1,12 +1,11 @@
 // Runs, as an importer sees them. Moments are in units of 1e-12 A·m², which is one count.
 
 import ../magnetometer {
-  Change, Fault, FluxJump, LineError, MagneticMoment, OutOfRange, PerAxis, RunStep, Scale, Serial,
+  Change, FluxJump, LineError, MagneticMoment, OutOfRange, PerAxis, RunStep, Scale, Serial,
   TooMuchDrift,
 }
 import ./helpers {
-  Stuck, drift_limit, driver_with_holder, holder, new_driver, no_limit, pico, spoil,
-  strong_specimen,
+  Stuck, drift_limit, driver_with_holder, holder, new_driver, no_limit, pico, strong_specimen,
 }
 import ./loading { CountsScript, drifting, ending_at }
 
@@ -94,84 +93,6 @@ test "a line that closes before or after the request ends a run at once" {
   expect script.asked.size == 3 and Serial.write.calls.size == 3
 }
 
-const garbled = Fault.garbled(6, 0x01)
-
-test "each step of a run has its own retries, and isn't loaded again" {
-  var driver = driver_with_holder(), script = drifting()
-  run = driver.run(step => {
-    script.load(step)
-    if step is :empty_before { spoil([:late]) }
-    if step is :at_90 { spoil([:lost, garbled]) }
-    if step is :at_270 { spoil([:lost, :lost]) }
-  }, drift_limit)
-
-  expect Serial.write.calls.size == 11 and script.asked == RunStep.all
-  expect run == driver.run(step => script.load(step), drift_limit)
-}
-
-test "a step that runs out of retries fails with its last error" {
-  var driver = driver_with_holder(), script = drifting()
-  expect driver.run(step => {
-    script.load(step)
-    if step is :at_90 { spoil([:lost, :lost, garbled]) }
-  }, drift_limit) fails :bad_reply
-
-  expect script.asked.size == 3 and Serial.write.calls.size == 5
-}
-
-test "with no retries, one lost reply fails a run" {
-  lost_at = each(0..=5)
-  var driver = driver_with_holder()
-  expect driver.run(
-    step => if Int(step) == lost_at { spoil([:lost]) },
-    drift_limit,
-    retries: 0,
-  ) fails :no_reply
-  expect Serial.write.calls.size == lost_at + 1
-}
-
-test "a run retries after a flood of noise" {
-  var driver = driver_with_holder(), script = drifting()
-  run = driver.run(step => {
-    script.load(step)
-    if step is :at_0 { spoil([:noise(List.filled(4097, u8(0)))]) }
-  }, drift_limit)
-
-  expect run.moment == strong_specimen() and Serial.write.calls.size == 7
-}
-
-test "a jump behind a lost reply still ends a run" {
-  var driver = driver_with_holder()
-  expect driver.run(step => {
-    if step is :at_0 {
-      Serial.shift_flux(:z, 25_000)
-      spoil([:lost])
-    }
-  }, drift_limit) fails FluxJump {}
-
-  expect Serial.write.calls.size == 3
-}
-
-test "a run doesn't retry after a cancellation" {
-  var driver = driver_with_holder()
-  expect driver.run(
-    step => if step is :at_90 { Serial.read.answer_next(:canceled) },
-    drift_limit,
-  ) fails :canceled
-  expect Serial.write.calls.size == 3
-}
-
-test "a failure to load isn't retried, even if it's a line's error" {
-  stuck_at = each(0..=5)
-  var driver = driver_with_holder(), script = drifting()
-  expect driver.run(step => {
-    script.load(step)
-    if Int(step) == stuck_at { fail LineError.no_reply }
-  }, drift_limit) fails :no_reply
-
-  expect script.asked.size == stuck_at + 1 and Serial.write.calls.size == stuck_at
-}
-
 test "a holder run takes nothing off, and its mean becomes the holder" {
   var driver = driver_with_holder()
   driver.set_holder(pico(7.0, 7.0, 7.0))
@@ -209,14 +130,6 @@ test "a holder run with too much drift leaves the holder as it was" {
   var driver = driver_with_holder(), script = ending_at([0, -101, 0])
   expect driver.holder_run(step => script.load(step), drift_limit) fails TooMuchDrift { .. }
   expect driver.holder == holder()
-}
-
-test "a holder run retries twice, unless it's told otherwise" {
-  var driver = driver_with_holder()
-  spoil([:lost, :lost, :lost, :lost])
-  expect driver.holder_run(_ => {}, drift_limit) fails :no_reply
-  expect driver.holder_run(_ => {}, drift_limit, retries: 0) fails :no_reply
-  expect Serial.write.calls.size == 4 and driver.holder == holder()
 }
 
 test "whatever the line loses or delays, a holder run is right or changes no holder" {

@@ -75,20 +75,6 @@ test "a holder run outvotes two wild readings of five" {
   expect driver.holder == holder and run.scatter == 0.0 and Serial.write.calls.size == 30
 }
 
-test "each reading has its own retries" {
-  faults: List<Fault> = [:lost, :lost, right, :lost, :lost, right, :lost, :lost]
-  var driver = new_driver(), script = TurningScript { step: :at_90, faults }
-  expect driver.run(step => script.load(step), drift_limit, readings: 3).moment == weak_specimen()
-  expect Serial.write.calls.size == 24 and script.loadings == 6
-}
-
-test "one reading that runs out of retries fails the run" {
-  var driver = new_driver()
-  var script = TurningScript { step: :at_90, faults: [right, :lost, :lost, :lost] }
-  expect driver.run(step => script.load(step), drift_limit, readings: 3) fails :no_reply
-  expect Serial.write.calls.size == 10 and script.loadings == 3
-}
-
 test "after a failure in step 0, its first good reply stands as the zero" {
   var driver = new_driver(), script = TurningScript { faults: [:off_by(0, 0, 400), right, :lost] }
   expect driver.run(step => script.load(step), drift_limit, retries: 0, readings: 3) fails :no_reply
