@@ -1,7 +1,7 @@
 // What several files of tests share.
 
 import ../magnetometer {
-  Fault, JumpLimit, MagneticMoment, Magnetometer, PerAxis, RunStep, Scale, Serial, Settings,
+  Axis, Fault, JumpLimit, MagneticMoment, Magnetometer, PerAxis, RunStep, Scale, Serial, Settings,
   simulated_scale,
 }
 
@@ -55,6 +55,14 @@ pub fn driver_with_holder(scale: PerAxis<Scale> = simulated_scale) -> Magnetomet
   var driver = new_driver(scale)
   driver.set_holder(holder())
   driver
+}
+
+pub fn off_along(axis: Axis, counts: Int) -> Fault {
+  match axis {
+    :x => :off_by(counts, 0, 0)
+    :y => :off_by(0, counts, 0)
+    :z => :off_by(0, 0, counts)
+  }
 }
 
 // Spoils the next replies, with one fault each.
