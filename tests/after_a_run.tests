@@ -72,6 +72,20 @@ test "a reading that's out of range is still the first after a run" {
   expect driver.read().is_clean == (counts == 50)
 }
 
+test "setting the holder isn't the first reading after a run" {
+  is_too_far = each(false, true)
+  var driver = after_wild_end(1000, 400)
+  driver.set_holder(on_z(5))
+  Serial.insert(on_z(if is_too_far { 1001 } else { 1000 }))
+  reading = driver.read()
+  expect not reading.is_flux_jump()
+  if is_too_far {
+    expect reading.moment() fails FluxJump {}
+  } else {
+    expect reading.moment() == on_z(995)
+  }
+}
+
 test "a new zero forgets a run's last step" {
   var driver = after_wild_end(1000, 400)
   Serial.shift_flux(:z, 5000)

@@ -1,10 +1,10 @@
 // These see only what an importer does.
 
 import ../magnetometer {
-  Axis, Fault, FluxJump, MagneticMoment, Magnetometer, NotZeroed, OutOfRange, PerAxis, Scale,
-  Serial, Settings, SimulatedMagnetometer, simulated_scale,
+  Axis, Fault, FluxJump, LineError, MagneticMoment, Magnetometer, NotZeroed, OutOfRange, PerAxis,
+  Scale, Serial, Settings, SimulatedMagnetometer, simulated_scale,
 }
-import ./helpers { new_driver, zeroed_driver }
+import ./helpers { new_driver, pico, zeroed_driver }
 
 with magnetometer
 
@@ -172,6 +172,17 @@ test "setting the holder replaces the one before" {
   expect driver.read().moment() == MagneticMoment(4e-11, -7e-12, 7e-12)
 }
 
+test "a reading keeps the holder that it was taken with" {
+  var driver = zeroed_driver()
+  driver.set_holder(pico(40.0, 0.0, -10.0))
+  Serial.insert(pico(3040.0, 0.0, 990.0))
+  reading = driver.read()
+  driver.set_holder(pico(0.0, 5.0, 0.0))
+  expect reading.holder == pico(40.0, 0.0, -10.0)
+  expect reading.moment() == pico(3000.0, 0.0, 1000.0)
+  expect driver.read().moment() == pico(3040.0, -5.0, 990.0)
+}
+
 test "setting the holder keeps the counts, and doesn't forget a jump" {
   var driver = zeroed_driver()
   Serial.shift_flux(:x, 20_000)
@@ -220,4 +231,17 @@ test "one stray byte or late reply doesn't spoil the readings after it, whatever
   _ = driver.read() catch _ {}
   Serial.shift_flux(:x, 5)
   expect driver.read().counts.x == 5
+}
+
+test "each error says what went wrong" {
+  expect "{NotZeroed {}}" == "the magnetometer has to be zeroed before it's read"
+  expect "{FluxJump {}}" == "the flux has jumped since the magnetometer was zeroed"
+  expect "{OutOfRange {}}" == "a moment's components must be numbers within ±4 A·m²"
+  expect "{LineError.no_reply}" == "the magnetometer didn't reply"
+  expect "{LineError.bad_reply}"
+    == "the magnetometer's reply was garbled, or was for an earlier request"
+  expect "{LineError.too_much_noise}"
+    == "more than max_noise_bytes arrived with no reply among them"
+  expect "{LineError.disconnected}" == "the serial line is closed or broken"
+  expect "{LineError.canceled}" == "the wait for the magnetometer was canceled"
 }

@@ -1,8 +1,8 @@
 // Runs, as an importer sees them. Moments are in units of 1e-12 A·m², which is one count.
 
 import ../magnetometer {
-  Change, FluxJump, LineError, MagneticMoment, OutOfRange, PerAxis, RunStep, Scale, Serial,
-  TooMuchDrift,
+  Change, FluxJump, LineError, MagneticMoment, NotZeroed, OutOfRange, PerAxis, RunStep, Scale,
+  Serial, TooMuchDrift,
 }
 import ./helpers {
   Stuck, drift_limit, driver_with_holder, holder, new_driver, no_limit, pico, strong_specimen,
@@ -81,6 +81,25 @@ test "a failure to load ends a run with the script's own error" {
   expect script.asked.size == 3 and Serial.write.calls.size == 2
 }
 
+test "a run whose first loading fails neither makes a zero nor loses one" {
+  var driver = new_driver()
+  expect driver.run(step => fail Stuck { step }, drift_limit, readings: 3) fails Stuck {
+    step: :empty_before,
+  }
+
+  expect driver.read() fails NotZeroed {}
+  expect driver.measure_holder() fails NotZeroed {}
+  expect Serial.write never called
+
+  driver.zero()
+  Serial.insert(pico(0.0, 700.0, 0.0))
+  expect driver.run(step => fail Stuck { step }, drift_limit, readings: 3) fails Stuck {
+    step: :empty_before,
+  }
+
+  expect driver.read().moment() == pico(0.0, 700.0, 0.0)
+}
+
 test "a line that closes before or after the request ends a run at once" {
   var driver = driver_with_holder(), script = drifting()
   expect driver.run(step => {
@@ -130,6 +149,15 @@ test "a holder run with too much drift leaves the holder as it was" {
   var driver = driver_with_holder(), script = ending_at([0, -101, 0])
   expect driver.holder_run(step => script.load(step), drift_limit) fails TooMuchDrift { .. }
   expect driver.holder == holder()
+}
+
+test "a holder run that's only out of range once it's corrected leaves the holder as it was" {
+  var driver = new_driver(PerAxis<Scale>.same(1.0))
+  driver.set_holder(MagneticMoment(1.0, 0.0, 0.0))
+  var script = CountsScript { counts: [[0, 0, 4], [0; 3], [0; 3], [0; 3], [0, 0, -1]] }
+  expect driver.holder_run(step => script.load(step), drift_limit, readings: 3) fails OutOfRange {}
+  expect Serial.write.calls.size == 18 and driver.holder == MagneticMoment(1.0, 0.0, 0.0)
+  expect driver.read().moment() == MagneticMoment(-1.0, 0.0, -1.0)
 }
 
 test "whatever the line loses or delays, a holder run is right or changes no holder" {
