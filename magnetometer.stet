@@ -1,4 +1,5 @@
-// A driver for a three-axis cryogenic magnetometer.
+// A driver for a three-axis cryogenic magnetometer. This file has its state, and each of its three
+// jobs is a part in driver/. The modules in core/ do the arithmetic, and never use the line.
 
 pub module
 

@@ -5,13 +5,13 @@ import ./core/counter { JumpLimit }
 import ./core/moments { MagneticMoment, Scale }
 import ./core/protocol { Counters }
 import ./core/runs
-import ./core/tracking { Track, is_possible }
+import ./core/tracking { Track, is_within_jump_limit }
 
 // Tracks the true flux along a path, seeing only the wrapped counters. As long as each step is
 // physically possible, the counts never drift and there's never a false alarm.
 pub fn track_path(start: PerAxis<Int>, path: [PerAxis<Int>], limit: JumpLimit) -> Track {
   proved require every at in 0..path.size {
-    is_possible(position(start, path, at), path[at], limit)
+    is_within_jump_limit(position(start, path, at), path[at], limit)
   }
 
   claim result.is_clean and measures(result, start, position(start, path, path.size))
@@ -55,14 +55,14 @@ pub proof fn hidden_turn_is_caught(
   truth: [PerAxis<Int>; 5],
   limit: JumpLimit,
 ) {
-  require is_possible(PerAxis<Int>.same(0), truth[0], limit)
-  require every at in 1..5 { is_possible(truth[at - 1], truth[at], limit) }
+  require is_within_jump_limit(PerAxis<Int>.same(0), truth[0], limit)
+  require every at in 1..5 { is_within_jump_limit(truth[at - 1], truth[at], limit) }
   require every at in 0..5 { wrapped(counts[at]) == wrapped(truth[at]) }
 
-  claim tracking.has_no_leap(counts, limit) == (counts == truth)
+  claim tracking.is_each_step_within_jump_limit(counts, limit) == (counts == truth)
 
   // Each step starts from the truth, so the first to be a turn out would be most of a turn long.
-  if tracking.has_no_leap(counts, limit) {
+  if tracking.is_each_step_within_jump_limit(counts, limit) {
     prove counts[0] == truth[0]
     prove counts[1] == truth[1]
     prove counts[2] == truth[2]
@@ -81,7 +81,7 @@ pub fn read_after_step(
   truth: PerAxis<Int>,
   limit: JumpLimit,
 ) -> Track {
-  proved require is_possible(step, truth, limit)
+  proved require is_within_jump_limit(step, truth, limit)
 
   claim if result.is_clean { result.counts == truth }
 

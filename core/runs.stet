@@ -50,7 +50,7 @@ pub fn from_counts(
 ) -> Run fails TooMuchDrift | OutOfRange {
   proved require holder.is_whole()
 
-  claim (fails TooMuchDrift) == not is_within(counts[4], drift_limit)
+  claim (fails TooMuchDrift) == not is_within_drift_limit(counts[4], drift_limit)
   claim if fails TooMuchDrift(error) { error.drift == counts[4] }
   claim if succeeds {
     result.drift == counts[4] and identical(result.holder, holder)
@@ -118,6 +118,6 @@ fn scatter(positions: [MagneticMoment; 4], moment: MagneticMoment) -> F64 {
   (positions.sum(position => (position - moment).intensity().powi(2)) / 3.0).sqrt()
 }
 
-pub spec fn is_within(drift: PerAxis<Int>, limit: Int) -> Bool {
+pub spec fn is_within_drift_limit(drift: PerAxis<Int>, limit: Int) -> Bool {
   drift.x.abs() <= limit and drift.y.abs() <= limit and drift.z.abs() <= limit
 }

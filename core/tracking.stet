@@ -15,10 +15,11 @@ pub type Track {
   pub readonly changes: PerAxis<Change>,
   // Which of those changes exceeded the limit.
   pub readonly jumps: PerAxis<Bool>,
-  // Whether no counter has jumped since the zero.
+  // Whether, since the zero, no reading has been flagged, and neither a run's step nor the first
+  // single reading after one has been over the jump limit from the last complete step.
   pub readonly is_clean: Bool,
-  // The counts of a run's latest complete step, which whatever follows has to stay near. The latest
-  // counters won't do for that, since they may be those of a wild reading that was outvoted.
+  // The counts of a run's latest complete step, which whatever follows is judged against. The
+  // latest counters won't do for that, since they may be those of a wild reading that was outvoted.
   pub readonly last_step: PerAxis<Int>?,
 }
 
@@ -85,26 +86,32 @@ pub fn Track.after_single_reading(self, counters: Counters, limit: JumpLimit) ->
   claim identical(result, Track { ..followed, is_clean: result.is_clean, last_step: none })
 
   next = @followed_by(counters, limit)
-  is_clean = next.is_clean and @is_near_last_step(next.counts, limit)
+  is_clean = next.is_clean and @is_within_jump_limit_of_last_step(next.counts, limit)
   Track { ..next, is_clean, last_step: none }
 }
 
 // Takes in a complete step of a run. One that's too far from the step before is a jump, even if no
 // reading was flagged: a wild one may have split the jump in two, or hidden a turn of the counter.
 pub fn Track.after_step(self, counts: PerAxis<Int>, limit: JumpLimit) -> Track {
-  Track { ..self, is_clean: @is_clean and @is_near_last_step(counts, limit), last_step: counts }
+  Track {
+    ..self,
+    is_clean: @is_clean and @is_within_jump_limit_of_last_step(counts, limit),
+    last_step: counts,
+  }
 }
 
-fn Track.is_near_last_step(self, counts: PerAxis<Int>, limit: JumpLimit) -> Bool {
-  claim result == if @last_step is some(step) { is_possible(step, counts, limit) }
+fn Track.is_within_jump_limit_of_last_step(self, counts: PerAxis<Int>, limit: JumpLimit) -> Bool {
+  claim result == if @last_step is some(step) { is_within_jump_limit(step, counts, limit) }
 
   step = @last_step else return true
-  is_near(step.x, counts.x, limit)
-    and is_near(step.y, counts.y, limit)
-    and is_near(step.z, counts.z, limit)
+  is_axis_within_jump_limit(step.x, counts.x, limit)
+    and is_axis_within_jump_limit(step.y, counts.y, limit)
+    and is_axis_within_jump_limit(step.z, counts.z, limit)
 }
 
-fn is_near(from: Int, to: Int, limit: JumpLimit) -> Bool { (i128(to) - i128(from)).abs() <= limit }
+fn is_axis_within_jump_limit(from: Int, to: Int, limit: JumpLimit) -> Bool {
+  (i128(to) - i128(from)).abs() <= limit
+}
 
 // Moves the zero to where the counts were `zero`. The next change is still measured from the latest
 // counters.
@@ -133,15 +140,15 @@ fn moved(count: Int, change: Change) -> Int {
 }
 
 // Whether the flux could really have moved that far, with no jump.
-pub spec fn is_possible(from: PerAxis<Int>, to: PerAxis<Int>, limit: Int) -> Bool {
+pub spec fn is_within_jump_limit(from: PerAxis<Int>, to: PerAxis<Int>, limit: Int) -> Bool {
   (to.x - from.x).abs() <= limit
     and (to.y - from.y).abs() <= limit
     and (to.z - from.z).abs() <= limit
 }
 
 // Takes the counts of a run's steps after step 0, whose own are zero.
-pub spec fn has_no_leap(steps: [PerAxis<Int>], limit: Int) -> Bool {
+pub spec fn is_each_step_within_jump_limit(steps: [PerAxis<Int>], limit: Int) -> Bool {
   every at in 0..steps.size {
-    is_possible(steps.get(at - 1) else PerAxis<Int>.same(0), steps[at], limit)
+    is_within_jump_limit(steps.get(at - 1) else PerAxis<Int>.same(0), steps[at], limit)
   }
 }

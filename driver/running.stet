@@ -70,9 +70,12 @@ fn Magnetometer.take_steps<E>(
     @has_ended_at(result[4], readings) and is_every_reading_clean()
   }
 
-  claim if succeeds { tracking.has_no_leap(result, @settings.jump_limit) }
   claim if succeeds {
-    complete_steps(Magnetometer.take_step.calls)[1..] == result[..]
+    tracking.is_each_step_within_jump_limit(result, @settings.jump_limit)
+  }
+
+  claim if succeeds {
+    counts_of_steps(Magnetometer.take_step.calls)[1..] == result[..]
   }
 
   claim @remembers_last_step(readings)
@@ -81,19 +84,19 @@ fn Magnetometer.take_steps<E>(
   zero = @take_step(:empty_before, load, retries, readings)
   track = @track else panic("a run starts with a zero")
   @track = track.counted_from(zero)
-  @complete_step(PerAxis<Int>.same(0), readings)
+  @judge_step(PerAxis<Int>.same(0), readings)
 
   var counts = [PerAxis<Int>.same(0); 5]
   for at in 0..5 {
     invariant @keeps_up_since(old self) and poll.calls.size <= (at + 1) * readings * (retries + 1)
     invariant Magnetometer.take_reading.calls.size == (at + 1) * readings
     invariant is_every_reading_clean() and if at == 5 { @has_ended_at(counts[4], readings) }
-    invariant complete_steps(Magnetometer.take_step.calls) == [zero] + counts[..at]
-    invariant tracking.has_no_leap(counts[..at], @settings.jump_limit)
+    invariant counts_of_steps(Magnetometer.take_step.calls) == [zero] + counts[..at]
+    invariant tracking.is_each_step_within_jump_limit(counts[..at], @settings.jump_limit)
     invariant @has_completed(counts.get(at - 1) else PerAxis<Int>.same(0), readings)
 
     counts[at] = @take_step(RunStep.all[at + 1], load, retries, readings)
-    @complete_step(counts[at], readings)
+    @judge_step(counts[at], readings)
   }
 
   counts
@@ -101,7 +104,7 @@ fn Magnetometer.take_steps<E>(
 
 // Judges a step's counts against the step before, and keeps them to judge what follows. With one
 // reading at each step nothing is outvoted, so each reading is only judged against the last.
-fn Magnetometer.complete_step(edit self, counts: PerAxis<Int>, readings: ReadingsPerStep)
+fn Magnetometer.judge_step(edit self, counts: PerAxis<Int>, readings: ReadingsPerStep)
     fails FluxJump {
   if readings == 1 { return }
   earlier = @track else panic("a run starts with a zero")
@@ -127,7 +130,7 @@ fn Magnetometer.take_step<E>(
 
   claim if succeeds {
     Magnetometer.take_reading.calls.size == readings
-      and voting.is_middle(result, counts_of(Magnetometer.take_reading.calls))
+      and voting.is_middle(result, counts_of_readings(Magnetometer.take_reading.calls))
   }
 
   claim if step is not :empty_before { @last_step() == (old self).last_step() }
@@ -139,7 +142,7 @@ fn Magnetometer.take_step<E>(
   var taken = List<PerAxis<Int>>()
   for at in 0..readings {
     invariant taken.size == at and Magnetometer.take_reading.calls.size == at
-    invariant taken == counts_of(Magnetometer.take_reading.calls)
+    invariant taken == counts_of_readings(Magnetometer.take_reading.calls)
     invariant @keeps_up_since(old self) and poll.calls.size <= at * (retries + 1)
     invariant is_every_reading_clean() and if at > 0 { @is_clean_at(taken[at - 1]) }
     invariant @last_step()
@@ -213,9 +216,9 @@ spec fn Magnetometer.keeps_up_since(self, start: Magnetometer) -> Bool {
 spec fn Magnetometer.is_sound(self, run: Run, drift_limit: Int, readings: Int) -> Bool {
   is_every_reading_clean()
     and last Magnetometer.take_steps returned counts
-    and tracking.has_no_leap(counts, @settings.jump_limit)
+    and tracking.is_each_step_within_jump_limit(counts, @settings.jump_limit)
     and @has_ended_at(run.drift, readings)
-    and runs.is_within(run.drift, drift_limit)
+    and runs.is_within_drift_limit(run.drift, drift_limit)
 }
 
 spec fn Magnetometer.has_ended_at(self, drift: PerAxis<Int>, readings: Int) -> Bool {
@@ -233,19 +236,19 @@ spec fn Magnetometer.is_clean_after(self, counts: PerAxis<Int>, readings: Int) -
 // Whether, however a run ended, what follows will be judged against its last complete step. If that
 // step itself leapt, nothing is clean.
 spec fn Magnetometer.remembers_last_step(self, readings: Int) -> Bool {
-  steps = complete_steps(Magnetometer.take_step.calls)
+  steps = counts_of_steps(Magnetometer.take_step.calls)
   if not steps.is_empty() {
     later = steps[1..]
     last_counts = later.last() else PerAxis<Int>.same(0)
     @last_step() == (if readings > 1 { some(last_counts) } else { none })
       and if @track is some(track) and track.is_clean {
-        tracking.has_no_leap(later, @settings.jump_limit)
+        tracking.is_each_step_within_jump_limit(later, @settings.jump_limit)
       }
   }
 }
 
 // The counts of the steps that these calls completed, in order.
-spec fn complete_steps(calls: [CallOf<Magnetometer.take_step>]) -> [PerAxis<Int>] {
+spec fn counts_of_steps(calls: [CallOf<Magnetometer.take_step>]) -> [PerAxis<Int>] {
   calls.filter_map(call => call.result)
 }
 
@@ -259,11 +262,11 @@ spec fn Magnetometer.has_completed(self, counts: PerAxis<Int>, readings: Int) ->
 spec fn Magnetometer.is_near(self, start: Magnetometer) -> Bool {
   @track is some(track)
     and start.track is some(earlier)
-    and tracking.is_possible(earlier.counts, track.counts, @settings.jump_limit)
+    and tracking.is_within_jump_limit(earlier.counts, track.counts, @settings.jump_limit)
 }
 
 // The counts of the readings that these calls took, in order.
-spec fn counts_of(calls: [CallOf<Magnetometer.take_reading>]) -> [PerAxis<Int>] {
+spec fn counts_of_readings(calls: [CallOf<Magnetometer.take_reading>]) -> [PerAxis<Int>] {
   calls.filter_map(call => call.result)
 }
 

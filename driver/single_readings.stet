@@ -91,7 +91,7 @@ pub fn Magnetometer.read(edit self) -> Reading fails NotZeroed | LineError | Out
         == (earlier.is_clean
           and not result.is_flux_jump()
           and if earlier.last_step is some(step) {
-            tracking.is_possible(step, result.counts, @settings.jump_limit)
+            tracking.is_within_jump_limit(step, result.counts, @settings.jump_limit)
           })
   }
 
