@@ -11,7 +11,7 @@ import ./core/axes
 import ./core/counter
 import ./core/moments
 import ./core/protocol { Counters }
-import ./core/runs
+import ./core/runs { StepCounts }
 import ./core/tracking { Track }
 import ./core/voting
 

@@ -4,7 +4,7 @@ import ./core/axes { PerAxis }
 import ./core/counter { JumpLimit }
 import ./core/moments { MagneticMoment, Scale }
 import ./core/protocol { Counters }
-import ./core/runs
+import ./core/runs { StepCounts }
 import ./core/tracking { Track, is_within_jump_limit }
 
 // Tracks the true flux along a path, seeing only the wrapped counters. As long as each step is
@@ -29,15 +29,15 @@ pub fn track_path(start: PerAxis<Int>, path: [PerAxis<Int>], limit: JumpLimit) -
 
 // Adding the same counts from each step of a run to the next changes only the drift that it gives.
 pub proof fn steady_drift_cancels(
-  counts: [PerAxis<Int>; 5],
-  drifted: [PerAxis<Int>; 5],
+  counts: StepCounts,
+  drifted: StepCounts,
   per_step: PerAxis<Int>,
   drift_limit: Size,
   scale: PerAxis<Scale>,
   holder: MagneticMoment,
 ) {
   require holder.is_whole()
-  require every at in 0..5 { is_shifted(drifted[at], counts[at], per_step, at + 1) }
+  require every at in 0..6 { is_shifted(drifted[at], counts[at], per_step, at) }
 
   claim if runs.from_counts(counts, drift_limit, scale, holder) returns still
       and runs.from_counts(drifted, drift_limit, scale, holder) returns moving {
@@ -50,24 +50,20 @@ pub proof fn steady_drift_cancels(
 
 // Wild readings can leave a step's counts whole turns of the counter from the truth. If the true
 // steps were physically possible, that's caught, and there's never a false alarm.
-pub proof fn hidden_turn_is_caught(
-  counts: [PerAxis<Int>; 5],
-  truth: [PerAxis<Int>; 5],
-  limit: JumpLimit,
-) {
-  require is_within_jump_limit(PerAxis<Int>.same(0), truth[0], limit)
-  require every at in 1..5 { is_within_jump_limit(truth[at - 1], truth[at], limit) }
-  require every at in 0..5 { wrapped(counts[at]) == wrapped(truth[at]) }
+pub proof fn hidden_turn_is_caught(counts: StepCounts, truth: StepCounts, limit: JumpLimit) {
+  require counts[0] == truth[0]
+  require every at in 1..6 { is_within_jump_limit(truth[at - 1], truth[at], limit) }
+  require every at in 1..6 { wrapped(counts[at]) == wrapped(truth[at]) }
 
   claim tracking.is_each_step_within_jump_limit(counts, limit) == (counts == truth)
 
   // Each step starts from the truth, so the first to be a turn out would be most of a turn long.
   if tracking.is_each_step_within_jump_limit(counts, limit) {
-    prove counts[0] == truth[0]
     prove counts[1] == truth[1]
     prove counts[2] == truth[2]
     prove counts[3] == truth[3]
     prove counts[4] == truth[4]
+    prove counts[5] == truth[5]
   }
 }
 

@@ -15,6 +15,10 @@ pub table RunStep | turn: Turn? {
   empty_after     | none
 }
 
+// The counts of each step, at that step's number. They're counted from step 0, so its own are zero,
+// and those of step 5 are the drift.
+pub type StepCounts = [PerAxis<Int>; 6]
+
 // A specimen's moment, from readings at four turns with the drift taken out.
 pub type Run {
   // The mean of the four readings, each turned back to 0°, with the holder still in it.
@@ -41,22 +45,21 @@ pub TooMuchDrift is Shown {
   }
 }
 
-// Takes the counts of steps 1 to 5. The last of them are the drift.
 pub fn from_counts(
-  counts: [PerAxis<Int>; 5],
+  counts: StepCounts,
   drift_limit: Size,
   scale: PerAxis<Scale>,
   holder: MagneticMoment,
 ) -> Run fails TooMuchDrift | OutOfRange {
   proved require holder.is_whole()
 
-  claim (fails TooMuchDrift) == not is_within_drift_limit(counts[4], drift_limit)
-  claim if fails TooMuchDrift(error) { error.drift == counts[4] }
+  claim (fails TooMuchDrift) == not is_within_drift_limit(counts[5], drift_limit)
+  claim if fails TooMuchDrift(error) { error.drift == counts[5] }
   claim if succeeds {
-    result.drift == counts[4] and identical(result.holder, holder)
+    result.drift == counts[5] and identical(result.holder, holder)
   }
 
-  drift = counts[4]
+  [_, at_0, at_90, at_180, at_270, drift] = counts
   if exceeds(drift.x, drift_limit)
       or exceeds(drift.y, drift_limit)
       or exceeds(drift.z, drift_limit) {
@@ -64,10 +67,10 @@ pub fn from_counts(
   }
 
   corrected = [
-    correct(counts[0], drift, :by_0, scale),
-    correct(counts[1], drift, :by_90, scale),
-    correct(counts[2], drift, :by_180, scale),
-    correct(counts[3], drift, :by_270, scale),
+    correct(at_0, drift, :by_0, scale),
+    correct(at_90, drift, :by_90, scale),
+    correct(at_180, drift, :by_180, scale),
+    correct(at_270, drift, :by_270, scale),
   ]
   raw = moments.mean(corrected)
   moment = raw - holder

@@ -1,14 +1,21 @@
 import ../tests/helpers { pico, xyz }
 
 const pico_scale = PerAxis<Scale>.same(1e-12)
+const nothing = xyz(0, 0, 0)
 
-fn only_drift(drift: PerAxis<Int>) -> [PerAxis<Int>; 5] {
-  nothing = xyz(0, 0, 0)
-  [nothing, nothing, nothing, nothing, drift]
+fn only_drift(drift: PerAxis<Int>) -> StepCounts {
+  [nothing, nothing, nothing, nothing, nothing, drift]
 }
 
 test "a run scales each axis by itself, and keeps fifths of a count" {
-  counts = [xyz(101, -25, -1), xyz(-48, -50, -1), xyz(-99, 26, 0), xyz(53, 50, 0), xyz(3, 0, 0)]
+  counts = [
+    nothing,
+    xyz(101, -25, -1),
+    xyz(-48, -50, -1),
+    xyz(-99, 26, 0),
+    xyz(53, 50, 0),
+    xyz(3, 0, 0),
+  ]
   scale = PerAxis<Scale> { x: 1e-12, y: -2e-12, z: 1e-15 }
   run = from_counts(counts, 100, scale, MagneticMoment.zero())
   expect run.positions == [
@@ -41,7 +48,7 @@ test "too much drift says how much" {
 }
 
 test "a position that's only out of range once it's corrected is refused" {
-  counts = [xyz(0, 0, 4), xyz(0, 0, 0), xyz(0, 0, 0), xyz(0, 0, 0), xyz(0, 0, -1)]
+  counts = [nothing, xyz(0, 0, 4), nothing, nothing, nothing, xyz(0, 0, -1)]
   scale = PerAxis<Scale>.same(1.0)
   expect from_counts(counts, 1, scale, MagneticMoment.zero()) fails OutOfRange {}
   expect from_counts(counts, 0, scale, MagneticMoment.zero()) fails TooMuchDrift { .. }
@@ -50,12 +57,12 @@ test "a position that's only out of range once it's corrected is refused" {
 test "taking the holder off may leave more than 4 A·m²" {
   top = xyz(0, 0, 4)
   holder = MagneticMoment(0.0, 0.0, -4.0)
-  run = from_counts([top, top, top, top, xyz(0, 0, 0)], 0, PerAxis<Scale>.same(1.0), holder)
+  run = from_counts([nothing, top, top, top, top, nothing], 0, PerAxis<Scale>.same(1.0), holder)
   expect run.moment.along(:z) == 8.0
   expect run.moment + holder == run.raw
 }
 
 test "turning back leaves no -0" {
-  run = from_counts(only_drift(xyz(0, 0, 0)), 0, pico_scale, MagneticMoment.zero())
+  run = from_counts(only_drift(nothing), 0, pico_scale, MagneticMoment.zero())
   expect run.positions.all(position => "{position}" == "(0, 0, 0) A·m²")
 }

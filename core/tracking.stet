@@ -146,9 +146,7 @@ pub spec fn is_within_jump_limit(from: PerAxis<Int>, to: PerAxis<Int>, limit: In
     and (to.z - from.z).abs() <= limit
 }
 
-// Takes the counts of a run's steps after step 0, whose own are zero.
+// Takes the counts of a run's steps in order, from step 0.
 pub spec fn is_each_step_within_jump_limit(steps: [PerAxis<Int>], limit: Int) -> Bool {
-  every at in 0..steps.size {
-    is_within_jump_limit(steps.get(at - 1) else PerAxis<Int>.same(0), steps[at], limit)
-  }
+  every at in 1..steps.size { is_within_jump_limit(steps[at - 1], steps[at], limit) }
 }

@@ -3,6 +3,7 @@
 part of magnetometer
 
 const default_retries = 2
+const no_counts = PerAxis<Int>.same(0)
 
 // Measures a specimen at four turns, between two readings of the empty chamber, and takes out the
 // drift. `load` is asked for each step in order, and returns once the chamber is ready. The step is
@@ -55,19 +56,18 @@ pub fn Magnetometer.holder_run<E>(
   run
 }
 
-// Returns the counts of steps 1 to 5.
 fn Magnetometer.take_steps<E>(
   edit self,
   load: fn(RunStep) fails E,
   retries: Size,
   readings: ReadingsPerStep,
-) -> [PerAxis<Int>; 5] fails E | LineError | OutOfRange | FluxJump {
+) -> StepCounts fails E | LineError | OutOfRange | FluxJump {
   claim before poll(sequence, _) { sequence == u16.wrap(old @next_sequence + poll.calls.size) }
   claim @keeps_up_since(old self)
   claim poll.calls.size <= 6 * readings * (retries + 1)
   claim if succeeds { Magnetometer.take_reading.calls.size == 6 * readings }
   claim if succeeds {
-    @has_ended_at(result[4], readings) and is_every_reading_clean()
+    @has_ended_at(result[5], readings) and is_every_reading_clean()
   }
 
   claim if succeeds {
@@ -75,7 +75,7 @@ fn Magnetometer.take_steps<E>(
   }
 
   claim if succeeds {
-    counts_of_steps(Magnetometer.take_step.calls)[1..] == result[..]
+    counts_of_steps(Magnetometer.take_step.calls)[1..] == result[1..] and result[0] == no_counts
   }
 
   claim @remembers_last_step(readings)
@@ -84,18 +84,19 @@ fn Magnetometer.take_steps<E>(
   zero = @take_step(:empty_before, load, retries, readings)
   track = @track else panic("a run starts with a zero")
   @track = track.counted_from(zero)
-  @judge_step(PerAxis<Int>.same(0), readings)
+  @judge_step(no_counts, readings)
 
-  var counts = [PerAxis<Int>.same(0); 5]
-  for at in 0..5 {
-    invariant @keeps_up_since(old self) and poll.calls.size <= (at + 1) * readings * (retries + 1)
-    invariant Magnetometer.take_reading.calls.size == (at + 1) * readings
-    invariant is_every_reading_clean() and if at == 5 { @has_ended_at(counts[4], readings) }
-    invariant counts_of_steps(Magnetometer.take_step.calls) == [zero] + counts[..at]
+  var counts = [no_counts; 6]
+  for at in 1..6 {
+    invariant @keeps_up_since(old self) and poll.calls.size <= at * readings * (retries + 1)
+    invariant Magnetometer.take_reading.calls.size == at * readings
+    invariant is_every_reading_clean() and if at == 6 { @has_ended_at(counts[5], readings) }
+    invariant counts_of_steps(Magnetometer.take_step.calls) == [zero] + counts[1..at]
+      and counts[0] == no_counts
     invariant tracking.is_each_step_within_jump_limit(counts[..at], @settings.jump_limit)
-    invariant @has_completed(counts.get(at - 1) else PerAxis<Int>.same(0), readings)
+    invariant @has_completed(counts[at - 1], readings)
 
-    counts[at] = @take_step(RunStep.all[at + 1], load, retries, readings)
+    counts[at] = @take_step(RunStep.all[at], load, retries, readings)
     @judge_step(counts[at], readings)
   }
 
@@ -188,7 +189,7 @@ fn Magnetometer.read_counts(edit self, is_zero: Bool) -> PerAxis<Int>
 
   if is_zero {
     @zero()
-    return PerAxis<Int>.same(0)
+    return no_counts
   }
 
   // Unlike a single reading, this may be far from the last step, since it may yet be outvoted.
@@ -239,10 +240,10 @@ spec fn Magnetometer.remembers_last_step(self, readings: Int) -> Bool {
   steps = counts_of_steps(Magnetometer.take_step.calls)
   if not steps.is_empty() {
     later = steps[1..]
-    last_counts = later.last() else PerAxis<Int>.same(0)
+    last_counts = later.last() else no_counts
     @last_step() == (if readings > 1 { some(last_counts) } else { none })
       and if @track is some(track) and track.is_clean {
-        tracking.is_each_step_within_jump_limit(later, @settings.jump_limit)
+        tracking.is_each_step_within_jump_limit([no_counts] + later, @settings.jump_limit)
       }
   }
 }
