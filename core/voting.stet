@@ -29,6 +29,8 @@ fn middle_value(values: [Int]) -> Int {
 }
 
 pub spec fn is_middle(counts: PerAxis<Int>, readings: [PerAxis<Int>]) -> Bool {
+  opaque
+
   is_middle_value(counts.x, readings.map(reading => reading.x))
     and is_middle_value(counts.y, readings.map(reading => reading.y))
     and is_middle_value(counts.z, readings.map(reading => reading.z))

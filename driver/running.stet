@@ -24,9 +24,7 @@ pub fn Magnetometer.run<E>(
     identical(result.holder, @holder) and @is_sound(result, drift_limit, readings)
   }
 
-  claim @remembers_last_step(readings)
-  claim poll.calls.size <= 6 * readings * (retries + 1)
-  claim if succeeds { Magnetometer.take_reading.calls.size == 6 * readings }
+  claim @remembers_last_step(readings) and has_asked_at_most(6 * readings, retries)
 
   runs.from_counts(@take_steps(load, retries, readings), drift_limit, @settings.scale, @holder)
 }
@@ -46,9 +44,7 @@ pub fn Magnetometer.holder_run<E>(
   }
 
   claim if succeeds { @is_sound(result, drift_limit, readings) }
-  claim @remembers_last_step(readings)
-  claim poll.calls.size <= 6 * readings * (retries + 1)
-  claim if succeeds { Magnetometer.take_reading.calls.size == 6 * readings }
+  claim @remembers_last_step(readings) and has_asked_at_most(6 * readings, retries)
 
   counts = @take_steps(load, retries, readings)
   run = runs.from_counts(counts, drift_limit, @settings.scale, MagneticMoment.zero())
@@ -64,57 +60,75 @@ fn Magnetometer.take_steps<E>(
 ) -> StepCounts fails E | LineError | OutOfRange | FluxJump {
   claim before poll(sequence, _) { sequence == u16.wrap(old @next_sequence + poll.calls.size) }
   claim @keeps_up_since(old self)
-  claim poll.calls.size <= 6 * readings * (retries + 1)
-  claim if succeeds { Magnetometer.take_reading.calls.size == 6 * readings }
-  claim if succeeds {
-    @has_ended_at(result[5], readings) and is_every_reading_clean()
-  }
-
-  claim if succeeds {
-    tracking.is_each_step_within_jump_limit(result, @settings.jump_limit)
-  }
-
-  claim if succeeds {
-    counts_of_steps(Magnetometer.take_step.calls)[1..] == result[1..] and result[0] == no_counts
-  }
-
+  claim has_asked_at_most(6 * readings, retries)
   claim @remembers_last_step(readings)
+  claim if succeeds {
+    has_read_cleanly(6 * readings) and @has_passed_all_steps(result)
+  }
 
-  // Step 0 counts from its first reply, until its middle is known.
-  zero = @take_step(:empty_before, load, retries, readings)
-  track = @track else panic("a run starts with a zero")
-  @track = track.counted_from(zero)
-  @judge_step(no_counts, readings)
+  @take_zero_step(load, retries, readings)
 
   var counts = [no_counts; 6]
   for at in 1..6 {
-    invariant @keeps_up_since(old self) and poll.calls.size <= at * readings * (retries + 1)
-    invariant Magnetometer.take_reading.calls.size == at * readings
-    invariant is_every_reading_clean() and if at == 6 { @has_ended_at(counts[5], readings) }
-    invariant counts_of_steps(Magnetometer.take_step.calls) == [zero] + counts[1..at]
-      and counts[0] == no_counts
-    invariant tracking.is_each_step_within_jump_limit(counts[..at], @settings.jump_limit)
-    invariant @has_completed(counts[at - 1], readings)
+    invariant @keeps_up_since(old self) and has_asked_at_most(at * readings, retries)
+    invariant has_read_cleanly(at * readings) and @has_passed_steps(counts[..at])
+    invariant @last_step() == step_to_keep(counts[at - 1], readings)
+    invariant if at == 6 { @has_passed_all_steps(counts) }
 
+    prove at * readings * (retries + 1) + readings * (retries + 1) <= 6 * readings * (retries + 1)
     counts[at] = @take_step(RunStep.all[at], load, retries, readings)
+    prove counts_of_complete_steps() == counts[..at + 1]
+    prove if @last_step() is none {
+      @counts() == counts[at]
+        and tracking.is_within_jump_limit(counts[at - 1], counts[at], @settings.jump_limit)
+    }
+
     @judge_step(counts[at], readings)
+    prove tracking.is_within_jump_limit(counts[at - 1], counts[at], @settings.jump_limit)
   }
 
   counts
 }
 
-// Judges a step's counts against the step before, and keeps them to judge what follows. With one
-// reading at each step nothing is outvoted, so each reading is only judged against the last.
-fn Magnetometer.judge_step(edit self, counts: PerAxis<Int>, readings: ReadingsPerStep)
-    fails FluxJump {
-  if readings == 1 { return }
-  earlier = @track else panic("a run starts with a zero")
-  track = earlier.after_step(counts, @settings.jump_limit)
-  @track = track
-  if not track.is_clean { fail FluxJump {} }
+// Takes step 0. Its first good reply stands as the zero until the step is complete, and then the
+// middle of its readings does.
+fn Magnetometer.take_zero_step<E>(
+  edit self,
+  load: fn(RunStep) fails E,
+  retries: Size,
+  readings: ReadingsPerStep,
+) fails E | LineError | OutOfRange | FluxJump {
+  claim before poll(sequence, _) { sequence == u16.wrap(old @next_sequence + poll.calls.size) }
+  claim @keeps_up_since(old self)
+  claim has_asked_at_most(readings, retries)
+  claim if succeeds {
+    has_read_cleanly(readings)
+      and @is_clean()
+      and @last_step() == step_to_keep(no_counts, readings)
+      and @baseline() == no_counts
+  }
+
+  claim if succeeds {
+    spec all_counts = [no_counts] + counts_of_readings(Magnetometer.take_reading.calls)
+    all_counts.size == readings
+      and last Track.counted_from(_, zero) returned _
+      and voting.is_middle(zero, all_counts)
+  }
+
+  load(:empty_before)
+  @track = Track.zeroed_at(@fetch_with_retries(retries))
+  taken = [no_counts] + @take_readings(readings - 1, retries)
+  prove @is_clean() and @last_step() is none and @counts() == taken[readings - 1]
+  prove taken == [no_counts] + counts_of_readings(Magnetometer.take_reading.calls)
+  zero = voting.middle(taken)
+  prove if taken.size == 1 { zero == taken[0] }
+  @track = @zeroed_track().counted_from(zero)
+  prove @is_clean() and @last_step() is none
+  prove if taken.size == 1 { @counts() == no_counts }
+  @judge_step(no_counts, readings)
 }
 
-// Loads the chamber once, and returns the middle of its readings' counts.
+// Loads the chamber once for a later step, and returns the middle of its readings' counts.
 fn Magnetometer.take_step<E>(
   edit self,
   step: RunStep,
@@ -123,82 +137,166 @@ fn Magnetometer.take_step<E>(
   readings: ReadingsPerStep,
 ) -> PerAxis<Int> fails E | LineError | OutOfRange | FluxJump {
   claim before poll(sequence, _) { sequence == u16.wrap(old @next_sequence + poll.calls.size) }
-  claim @keeps_up_since(old self)
-  claim poll.calls.size <= readings * (retries + 1)
+  claim @keeps_up_since(old self) and @last_step() == (old self).last_step()
+  claim has_asked_at_most(readings, retries)
+  claim if succeeds { has_read_cleanly(readings) }
   claim if succeeds {
-    @is_clean_after(result, readings) and is_every_reading_clean()
+    last Magnetometer.take_readings returned taken
+      and taken == counts_of_readings(Magnetometer.take_reading.calls)
+      and taken.size == readings
+      and voting.is_middle(result, taken)
+      and @has_followed(taken, old self)
   }
-
-  claim if succeeds {
-    Magnetometer.take_reading.calls.size == readings
-      and voting.is_middle(result, counts_of_readings(Magnetometer.take_reading.calls))
-  }
-
-  claim if step is not :empty_before { @last_step() == (old self).last_step() }
-  claim if succeeds and step is :empty_before { @last_step() is none }
-  claim if succeeds and step is not :empty_before and readings == 1 { @is_near(old self) }
 
   load(step)
-
-  var taken = List<PerAxis<Int>>()
-  for at in 0..readings {
-    invariant taken.size == at and Magnetometer.take_reading.calls.size == at
-    invariant taken == counts_of_readings(Magnetometer.take_reading.calls)
-    invariant @keeps_up_since(old self) and poll.calls.size <= at * (retries + 1)
-    invariant is_every_reading_clean() and if at > 0 { @is_clean_at(taken[at - 1]) }
-    invariant @last_step()
-      == if step is :empty_before and at > 0 { none } else { (old self).last_step() }
-    invariant if step is not :empty_before and at == 1 { @is_near(old self) }
-
-    taken.push(@take_reading(is_zero: step is :empty_before and at == 0, retries))
-  }
-
-  voting.middle(taken)
+  voting.middle(@take_readings(readings, retries))
 }
 
-// Asks until there's a good reply or no retries are left, and returns the counts since the zero.
-fn Magnetometer.take_reading(edit self, is_zero: Bool, retries: Size) -> PerAxis<Int>
+// Judges a complete step's counts against the step before, and keeps them to judge what follows.
+// With one reading at each step nothing is outvoted, so each reading is only judged against the
+// last.
+fn Magnetometer.judge_step(edit self, counts: PerAxis<Int>, readings: ReadingsPerStep)
+    fails FluxJump {
+  if readings == 1 { return }
+  track = @zeroed_track().after_step(counts, @settings.jump_limit)
+  @track = track
+  if not track.is_clean { fail FluxJump {} }
+}
+
+fn Magnetometer.take_readings(edit self, count: Size, retries: Size) -> List<PerAxis<Int>>
     fails LineError | OutOfRange | FluxJump {
   claim before poll(sequence, _) { sequence == u16.wrap(old @next_sequence + poll.calls.size) }
-  claim @keeps_up_since(old self)
-  claim poll.calls.size <= retries + 1
-  claim if succeeds { @is_clean_at(result) and is_every_reading_clean() }
-  claim @last_step() == if is_zero and succeeds { none } else { (old self).last_step() }
-  claim if succeeds and not is_zero { @is_near(old self) }
+  claim @keeps_up_since(old self) and @last_step() == (old self).last_step()
+  claim has_asked_at_most(count, retries)
+  claim if succeeds { has_read_cleanly(count) and @has_followed(result, old self) }
+  claim if succeeds {
+    result.size == count and result == counts_of_readings(Magnetometer.take_reading.calls)
+  }
+
+  var taken = List<PerAxis<Int>>()
+  for at in 0..count {
+    invariant @keeps_up_since(old self) and @last_step() == (old self).last_step()
+    invariant has_asked_at_most(at, retries)
+    invariant has_read_cleanly(at) and @has_followed(taken, old self)
+    invariant taken.size == at and taken == counts_of_readings(Magnetometer.take_reading.calls)
+
+    taken.push(@take_reading(retries))
+  }
+
+  taken
+}
+
+// Returns the counts since the zero. Unlike a single reading's, they may be far from the last step,
+// since they may yet be outvoted.
+fn Magnetometer.take_reading(edit self, retries: Size) -> PerAxis<Int>
+    fails LineError | OutOfRange | FluxJump {
+  claim before poll(sequence, _) { sequence == u16.wrap(old @next_sequence + poll.calls.size) }
+  claim @keeps_up_since(old self) and @last_step() == (old self).last_step()
+  claim has_asked_at_most(1, retries)
+  claim if succeeds { has_read_cleanly(1) and @has_followed([result], old self) }
+  claim if fails LineError(_) {
+    Track.followed_by never called and identical(@track, old @track)
+  }
+
+  counters = @fetch_with_retries(retries)
+  track = @zeroed_track().followed_by(counters, @settings.jump_limit)
+  @track = track
+  check_range(track.counts, @settings.scale)
+  if not track.is_clean { fail FluxJump {} }
+  track.counts
+}
+
+// Asks until there's a good reply or no retries are left.
+fn Magnetometer.fetch_with_retries(edit self, retries: Size) -> Counters fails LineError {
+  claim before poll(sequence, _) { sequence == u16.wrap(old @next_sequence + poll.calls.size) }
+  claim Serial.write.calls.size == poll.calls.size and has_asked_at_most(1, retries)
+  claim identical(self, Magnetometer {
+    ..old self,
+    next_sequence: u16.wrap(old @next_sequence + poll.calls.size),
+  })
+
+  claim if succeeds {
+    last poll returned counters and counters == result
+  } else {
+    poll never returned _
+  }
 
   // A caller's deadline looks like silence, but the next request then fails with :canceled.
   for _ in 0..retries {
-    return @read_counts(is_zero) catch LineError.no_reply | LineError.bad_reply
+    return @fetch_counters() catch LineError.no_reply | LineError.bad_reply
         | LineError.too_much_noise {
       continue
     }
   }
 
-  @read_counts(is_zero)
+  @fetch_counters()
 }
 
-fn Magnetometer.read_counts(edit self, is_zero: Bool) -> PerAxis<Int>
-    fails LineError | OutOfRange | FluxJump {
-  claim if succeeds { @is_clean_at(result) and is_every_reading_clean() }
-  claim if fails LineError(_) {
-    Track.followed_by never called and identical(@track, old @track)
+fn Magnetometer.zeroed_track(self) -> Track { @track else panic("a run starts with a zero") }
+
+fn check_range(counts: PerAxis<Int>, scale: PerAxis<Scale>) fails OutOfRange {
+  claim succeeds == is_in_range(counts, scale)
+
+  for axis in Axis.all {
+    component = F64(counts.along(axis)) * scale.along(axis)
+    if component.abs() > moments.max_component { fail OutOfRange {} }
   }
+}
 
-  claim @last_step() == if is_zero and succeeds { none } else { (old self).last_step() }
-  claim if succeeds and not is_zero { @is_near(old self) }
+// The rest of this file is the terms of the claims above.
 
-  if is_zero {
-    @zero()
-    return no_counts
+// Whether a run took all of its readings and passed all of its steps, and its drift is the last
+// step's counts and within the limit.
+spec fn Magnetometer.is_sound(self, run: Run, drift_limit: Int, readings: Int) -> Bool {
+  has_read_cleanly(6 * readings)
+    and last Magnetometer.take_steps returned counts
+    and @has_passed_all_steps(counts)
+    and run.drift == counts[5]
+    and runs.is_within_drift_limit(run.drift, drift_limit)
+}
+
+// Whether, however a run ended, what follows will be judged against its last complete step. If that
+// step itself leapt, nothing is clean.
+spec fn Magnetometer.remembers_last_step(self, readings: Int) -> Bool {
+  steps = counts_of_complete_steps()
+  if steps.last() is some(last_counts) {
+    @last_step() == step_to_keep(last_counts, readings)
+      and if @is_clean() {
+        tracking.is_each_step_within_jump_limit(steps, @settings.jump_limit)
+      }
   }
+}
 
-  // Unlike a single reading, this may be far from the last step, since it may yet be outvoted.
-  earlier = @track else panic("a run starts with a zero")
-  track = earlier.followed_by(@fetch_counters(), @settings.jump_limit)
-  @track = track
-  _ = to_moment(track.counts, @settings.scale)  // This fails if it's out of range.
-  if not track.is_clean { fail FluxJump {} }
-  track.counts
+// A step of one reading isn't kept, since it has nothing that the reading doesn't.
+spec fn step_to_keep(counts: PerAxis<Int>, readings: Int) -> PerAxis<Int>? {
+  if readings > 1 { some(counts) } else { none }
+}
+
+spec fn Magnetometer.has_passed_all_steps(self, counts: StepCounts) -> Bool {
+  @has_passed_steps(counts)
+    and last Magnetometer.take_step(step: step) returned last_counts
+    and step is :empty_after
+    and last_counts == counts[5]
+}
+
+// Whether these are the counts of the steps so far, none of them leapt, and the driver stands at
+// the last of them.
+spec fn Magnetometer.has_passed_steps(self, steps: [PerAxis<Int>]) -> Bool {
+  steps == counts_of_complete_steps()
+    and tracking.is_each_step_within_jump_limit(steps, @settings.jump_limit)
+    and @is_clean()
+    and @baseline() == steps.last()
+}
+
+// Whether the first of these readings is within the jump limit of where `start` stood, and the
+// driver is clean and stands at the last of them.
+spec fn Magnetometer.has_followed(self, taken: [PerAxis<Int>], start: Magnetometer) -> Bool {
+  if taken.first() is some(first) {
+    start.counts() is some(earlier)
+      and tracking.is_within_jump_limit(earlier, first, @settings.jump_limit)
+      and @is_clean()
+      and @counts() == taken.last()
+  }
 }
 
 // Whether the requests since `start` have each used up a sequence number, the last reply has been
@@ -212,58 +310,23 @@ spec fn Magnetometer.keeps_up_since(self, start: Magnetometer) -> Bool {
     and if last poll returned counters { @track is some(track) and track.counters == counters }
 }
 
-// Whether no reading or step jumped, and the run's drift is its last step's counts and within the
-// limit.
-spec fn Magnetometer.is_sound(self, run: Run, drift_limit: Int, readings: Int) -> Bool {
-  is_every_reading_clean()
-    and last Magnetometer.take_steps returned counts
-    and tracking.is_each_step_within_jump_limit(counts, @settings.jump_limit)
-    and @has_ended_at(run.drift, readings)
-    and runs.is_within_drift_limit(run.drift, drift_limit)
+// Whether there have been no more requests than this many readings may need.
+spec fn has_asked_at_most(readings: Int, retries: Int) -> Bool {
+  poll.calls.size <= readings * (retries + 1)
 }
 
-spec fn Magnetometer.has_ended_at(self, drift: PerAxis<Int>, readings: Int) -> Bool {
-  @is_clean_after(drift, readings)
-    and last Magnetometer.take_step(step: step) returned counts
-    and step is :empty_after
-    and counts == drift
+// Whether exactly this many readings were taken, and none was flagged or unclean.
+spec fn has_read_cleanly(readings: Int) -> Bool {
+  Magnetometer.fetch_with_retries.calls.size == readings
+    and every Track.followed_by returned track {
+      track.is_clean and not (track.jumps.x or track.jumps.y or track.jumps.z)
+    }
 }
 
-// A step's counts are only sure to be the driver's latest if it had a single reading.
-spec fn Magnetometer.is_clean_after(self, counts: PerAxis<Int>, readings: Int) -> Bool {
-  @track is some(track) and track.is_clean and (readings > 1 or track.counts == counts)
-}
-
-// Whether, however a run ended, what follows will be judged against its last complete step. If that
-// step itself leapt, nothing is clean.
-spec fn Magnetometer.remembers_last_step(self, readings: Int) -> Bool {
-  steps = counts_of_steps(Magnetometer.take_step.calls)
-  if not steps.is_empty() {
-    later = steps[1..]
-    last_counts = later.last() else no_counts
-    @last_step() == (if readings > 1 { some(last_counts) } else { none })
-      and if @track is some(track) and track.is_clean {
-        tracking.is_each_step_within_jump_limit([no_counts] + later, @settings.jump_limit)
-      }
-  }
-}
-
-// The counts of the steps that these calls completed, in order.
-spec fn counts_of_steps(calls: [CallOf<Magnetometer.take_step>]) -> [PerAxis<Int>] {
-  calls.filter_map(call => call.result)
-}
-
-// Whether the run's next step would be judged against these counts.
-spec fn Magnetometer.has_completed(self, counts: PerAxis<Int>, readings: Int) -> Bool {
-  @is_clean_after(counts, readings)
-    and @last_step() == if readings > 1 { some(counts) } else { none }
-}
-
-// Whether the counts have moved by no more than the jump limit since `start`.
-spec fn Magnetometer.is_near(self, start: Magnetometer) -> Bool {
-  @track is some(track)
-    and start.track is some(earlier)
-    and tracking.is_within_jump_limit(earlier.counts, track.counts, @settings.jump_limit)
+// The counts of the steps that this run has completed, in order.
+spec fn counts_of_complete_steps() -> [PerAxis<Int>] {
+  later = Magnetometer.take_step.calls.filter_map(call => call.result)
+  if Magnetometer.take_zero_step returned _ { [no_counts] + later } else { later }
 }
 
 // The counts of the readings that these calls took, in order.
@@ -271,12 +334,9 @@ spec fn counts_of_readings(calls: [CallOf<Magnetometer.take_reading>]) -> [PerAx
   calls.filter_map(call => call.result)
 }
 
-spec fn Magnetometer.is_clean_at(self, counts: PerAxis<Int>) -> Bool {
-  @track is some(track) and track.is_clean and track.counts == counts
-}
+// The counts that the next step has to be within the jump limit of.
+spec fn Magnetometer.baseline(self) -> PerAxis<Int>? { @last_step() else @counts() }
 
-spec fn is_every_reading_clean() -> Bool {
-  every Track.followed_by returned track {
-    track.is_clean and not (track.jumps.x or track.jumps.y or track.jumps.z)
-  }
-}
+spec fn Magnetometer.counts(self) -> PerAxis<Int>? { @track?.counts }
+
+spec fn Magnetometer.is_clean(self) -> Bool { @track is some(track) and track.is_clean }
