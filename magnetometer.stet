@@ -80,4 +80,5 @@ pub fn Magnetometer.new(settings: Settings) -> Magnetometer uses Random {
   Magnetometer { settings, next_sequence: u16(Random.below(65_536)) }
 }
 
+// The counts of a run's last complete step, if the next single reading will be judged against them.
 spec fn Magnetometer.last_step(self) -> PerAxis<Int>? { @track?.last_step }

@@ -20,10 +20,8 @@ pub fn Magnetometer.run<E>(
   readings: ReadingsPerStep = 1,
 ) -> Run fails E | LineError | OutOfRange | FluxJump | TooMuchDrift uses Serial {
   claim identical(@holder, old @holder)
-  claim if succeeds {
-    identical(result.holder, @holder) and @is_sound(result, drift_limit, readings)
-  }
-
+  claim if succeeds { identical(result.holder, @holder) }
+  claim if succeeds { @is_sound(result, drift_limit, readings) }
   claim @remembers_last_step(readings) and has_asked_at_most(6 * readings, retries)
 
   runs.from_counts(@take_steps(load, retries, readings), drift_limit, @settings.scale, @holder)
@@ -52,6 +50,7 @@ pub fn Magnetometer.holder_run<E>(
   run
 }
 
+// Takes all six steps, and ends at the first that fails or leaps.
 fn Magnetometer.take_steps<E>(
   edit self,
   load: fn(RunStep) fails E,
@@ -76,8 +75,11 @@ fn Magnetometer.take_steps<E>(
     invariant if at == 6 { @has_passed_all_steps(counts) }
 
     prove at * readings * (retries + 1) + readings * (retries + 1) <= 6 * readings * (retries + 1)
+
     counts[at] = @take_step(RunStep.all[at], load, retries, readings)
     prove counts_of_complete_steps() == counts[..at + 1]
+
+    // If no step is kept, this one's only reading has been judged against the last already.
     prove if @last_step() is none {
       @counts() == counts[at]
         and tracking.is_within_jump_limit(counts[at - 1], counts[at], @settings.jump_limit)
@@ -105,7 +107,7 @@ fn Magnetometer.take_zero_step<E>(
     has_read_cleanly(readings)
       and @is_clean()
       and @last_step() == step_to_keep(no_counts, readings)
-      and @baseline() == no_counts
+      and @reference_counts() == no_counts
   }
 
   claim if succeeds {
@@ -118,13 +120,13 @@ fn Magnetometer.take_zero_step<E>(
   load(:empty_before)
   @track = Track.zeroed_at(@fetch_with_retries(retries))
   taken = [no_counts] + @take_readings(readings - 1, retries)
-  prove @is_clean() and @last_step() is none and @counts() == taken[readings - 1]
-  prove taken == [no_counts] + counts_of_readings(Magnetometer.take_reading.calls)
   zero = voting.middle(taken)
+
+  // The driver stands at the last reading, which is the middle too if it's the only one.
+  prove @is_clean() and @last_step() is none and @counts() == taken[readings - 1]
   prove if taken.size == 1 { zero == taken[0] }
+
   @track = @zeroed_track().counted_from(zero)
-  prove @is_clean() and @last_step() is none
-  prove if taken.size == 1 { @counts() == no_counts }
   @judge_step(no_counts, readings)
 }
 
@@ -145,7 +147,7 @@ fn Magnetometer.take_step<E>(
       and taken == counts_of_readings(Magnetometer.take_reading.calls)
       and taken.size == readings
       and voting.is_middle(result, taken)
-      and @has_followed(taken, old self)
+      and @has_followed_readings(taken, old self)
   }
 
   load(step)
@@ -168,7 +170,10 @@ fn Magnetometer.take_readings(edit self, count: Size, retries: Size) -> List<Per
   claim before poll(sequence, _) { sequence == u16.wrap(old @next_sequence + poll.calls.size) }
   claim @keeps_up_since(old self) and @last_step() == (old self).last_step()
   claim has_asked_at_most(count, retries)
-  claim if succeeds { has_read_cleanly(count) and @has_followed(result, old self) }
+  claim if succeeds {
+    has_read_cleanly(count) and @has_followed_readings(result, old self)
+  }
+
   claim if succeeds {
     result.size == count and result == counts_of_readings(Magnetometer.take_reading.calls)
   }
@@ -177,7 +182,7 @@ fn Magnetometer.take_readings(edit self, count: Size, retries: Size) -> List<Per
   for at in 0..count {
     invariant @keeps_up_since(old self) and @last_step() == (old self).last_step()
     invariant has_asked_at_most(at, retries)
-    invariant has_read_cleanly(at) and @has_followed(taken, old self)
+    invariant has_read_cleanly(at) and @has_followed_readings(taken, old self)
     invariant taken.size == at and taken == counts_of_readings(Magnetometer.take_reading.calls)
 
     taken.push(@take_reading(retries))
@@ -193,7 +198,10 @@ fn Magnetometer.take_reading(edit self, retries: Size) -> PerAxis<Int>
   claim before poll(sequence, _) { sequence == u16.wrap(old @next_sequence + poll.calls.size) }
   claim @keeps_up_since(old self) and @last_step() == (old self).last_step()
   claim has_asked_at_most(1, retries)
-  claim if succeeds { has_read_cleanly(1) and @has_followed([result], old self) }
+  claim if succeeds {
+    has_read_cleanly(1) and @has_followed_readings([result], old self)
+  }
+
   claim if fails LineError(_) {
     Track.followed_by never called and identical(@track, old @track)
   }
@@ -243,7 +251,7 @@ fn check_range(counts: PerAxis<Int>, scale: PerAxis<Scale>) fails OutOfRange {
   }
 }
 
-// The rest of this file is the terms of the claims above.
+// The spec functions below are the terms that a run's claims use.
 
 // Whether a run took all of its readings and passed all of its steps, and its drift is the last
 // step's counts and within the limit.
@@ -285,12 +293,16 @@ spec fn Magnetometer.has_passed_steps(self, steps: [PerAxis<Int>]) -> Bool {
   steps == counts_of_complete_steps()
     and tracking.is_each_step_within_jump_limit(steps, @settings.jump_limit)
     and @is_clean()
-    and @baseline() == steps.last()
+    and @reference_counts() == steps.last()
 }
 
 // Whether the first of these readings is within the jump limit of where `start` stood, and the
 // driver is clean and stands at the last of them.
-spec fn Magnetometer.has_followed(self, taken: [PerAxis<Int>], start: Magnetometer) -> Bool {
+spec fn Magnetometer.has_followed_readings(
+  self,
+  taken: [PerAxis<Int>],
+  start: Magnetometer,
+) -> Bool {
   if taken.first() is some(first) {
     start.counts() is some(earlier)
       and tracking.is_within_jump_limit(earlier, first, @settings.jump_limit)
@@ -335,7 +347,7 @@ spec fn counts_of_readings(calls: [CallOf<Magnetometer.take_reading>]) -> [PerAx
 }
 
 // The counts that the next step has to be within the jump limit of.
-spec fn Magnetometer.baseline(self) -> PerAxis<Int>? { @last_step() else @counts() }
+spec fn Magnetometer.reference_counts(self) -> PerAxis<Int>? { @last_step() else @counts() }
 
 spec fn Magnetometer.counts(self) -> PerAxis<Int>? { @track?.counts }
 
