@@ -12,6 +12,7 @@ pub fn middle(readings: [PerAxis<Int>]) -> PerAxis<Int> {
   proved require readings.size % 2 == 1
 
   claim is_middle(result, readings)
+  claim if readings is [only] { result == only }
 
   PerAxis {
     x: middle_value(readings.map(counts => counts.x)),

@@ -65,6 +65,8 @@ fn Magnetometer.take_steps<E>(
     has_read_cleanly(6 * readings) and @has_passed_all_steps(result)
   }
 
+  claim if succeeds { result[1..] == counts_of_later_steps() }
+
   @take_zero_step(load, retries, readings)
 
   var counts = [no_counts; 6]
@@ -72,19 +74,13 @@ fn Magnetometer.take_steps<E>(
     invariant @keeps_up_since(old self) and has_asked_at_most(at * readings, retries)
     invariant has_read_cleanly(at * readings) and @has_passed_steps(counts[..at])
     invariant @last_step() == step_to_keep(counts[at - 1], readings)
+    invariant counts_of_later_steps() == counts[1..at]
     invariant if at == 6 { @has_passed_all_steps(counts) }
 
     prove at * readings * (retries + 1) + readings * (retries + 1) <= 6 * readings * (retries + 1)
 
     counts[at] = @take_step(RunStep.all[at], load, retries, readings)
-    prove counts_of_complete_steps() == counts[..at + 1]
-
-    // If no step is kept, this one's only reading has been judged against the last already.
-    prove if @last_step() is none {
-      @counts() == counts[at]
-        and tracking.is_within_jump_limit(counts[at - 1], counts[at], @settings.jump_limit)
-    }
-
+    prove counts_of_later_steps() == counts[1..at + 1]
     @judge_step(counts[at], readings)
     prove tracking.is_within_jump_limit(counts[at - 1], counts[at], @settings.jump_limit)
   }
@@ -112,7 +108,7 @@ fn Magnetometer.take_zero_step<E>(
 
   claim if succeeds {
     spec all_counts = [no_counts] + counts_of_readings(Magnetometer.take_reading.calls)
-    all_counts.size == readings
+    Magnetometer.take_reading.calls.size == readings - 1
       and last Track.counted_from(_, zero) returned _
       and voting.is_middle(zero, all_counts)
   }
@@ -124,9 +120,10 @@ fn Magnetometer.take_zero_step<E>(
 
   // The driver stands at the last reading, which is the middle too if it's the only one.
   prove @is_clean() and @last_step() is none and @counts() == taken[readings - 1]
-  prove if taken.size == 1 { zero == taken[0] }
 
   @track = @zeroed_track().counted_from(zero)
+  prove @is_clean() and @last_step() is none and @keeps_up_since(old self)
+  prove if taken.size == 1 { @counts() == no_counts }
   @judge_step(no_counts, readings)
 }
 
@@ -141,13 +138,16 @@ fn Magnetometer.take_step<E>(
   claim before poll(sequence, _) { sequence == u16.wrap(old @next_sequence + poll.calls.size) }
   claim @keeps_up_since(old self) and @last_step() == (old self).last_step()
   claim has_asked_at_most(readings, retries)
-  claim if succeeds { has_read_cleanly(readings) }
   claim if succeeds {
-    last Magnetometer.take_readings returned taken
-      and taken == counts_of_readings(Magnetometer.take_reading.calls)
-      and taken.size == readings
-      and voting.is_middle(result, taken)
-      and @has_followed_readings(taken, old self)
+    Magnetometer.take_reading.calls.size == readings
+      and voting.is_middle(result, counts_of_readings(Magnetometer.take_reading.calls))
+  }
+
+  // A step that won't be kept has already been judged, as its only reading.
+  claim if succeeds {
+    has_read_cleanly(readings)
+      and @is_clean()
+      and if step_to_keep(result, readings) is none { @has_followed_readings([result], old self) }
   }
 
   load(step)
@@ -175,7 +175,9 @@ fn Magnetometer.take_readings(edit self, count: Size, retries: Size) -> List<Per
   }
 
   claim if succeeds {
-    result.size == count and result == counts_of_readings(Magnetometer.take_reading.calls)
+    result.size == count
+      and Magnetometer.take_reading.calls.size == count
+      and result == counts_of_readings(Magnetometer.take_reading.calls)
   }
 
   var taken = List<PerAxis<Int>>()
@@ -183,7 +185,8 @@ fn Magnetometer.take_readings(edit self, count: Size, retries: Size) -> List<Per
     invariant @keeps_up_since(old self) and @last_step() == (old self).last_step()
     invariant has_asked_at_most(at, retries)
     invariant has_read_cleanly(at) and @has_followed_readings(taken, old self)
-    invariant taken.size == at and taken == counts_of_readings(Magnetometer.take_reading.calls)
+    invariant taken.size == at and Magnetometer.take_reading.calls.size == at
+    invariant taken == counts_of_readings(Magnetometer.take_reading.calls)
 
     taken.push(@take_reading(retries))
   }
@@ -266,11 +269,11 @@ spec fn Magnetometer.is_sound(self, run: Run, drift_limit: Int, readings: Int) -
 // Whether, however a run ended, what follows will be judged against its last complete step. If that
 // step itself leapt, nothing is clean.
 spec fn Magnetometer.remembers_last_step(self, readings: Int) -> Bool {
-  steps = counts_of_complete_steps()
-  if steps.last() is some(last_counts) {
-    @last_step() == step_to_keep(last_counts, readings)
+  later = counts_of_later_steps()
+  if Magnetometer.take_zero_step returned _ {
+    @last_step() == step_to_keep(later.last() else no_counts, readings)
       and if @is_clean() {
-        tracking.is_each_step_within_jump_limit(steps, @settings.jump_limit)
+        tracking.is_each_step_within_jump_limit([no_counts] + later, @settings.jump_limit)
       }
   }
 }
@@ -287,10 +290,10 @@ spec fn Magnetometer.has_passed_all_steps(self, counts: StepCounts) -> Bool {
     and last_counts == counts[5]
 }
 
-// Whether these are the counts of the steps so far, none of them leapt, and the driver stands at
-// the last of them.
+// Whether these steps' counts start from zero and never leap, and the driver is clean and will
+// judge what follows against the last of them.
 spec fn Magnetometer.has_passed_steps(self, steps: [PerAxis<Int>]) -> Bool {
-  steps == counts_of_complete_steps()
+  steps.first() == no_counts
     and tracking.is_each_step_within_jump_limit(steps, @settings.jump_limit)
     and @is_clean()
     and @reference_counts() == steps.last()
@@ -335,14 +338,15 @@ spec fn has_read_cleanly(readings: Int) -> Bool {
     }
 }
 
-// The counts of the steps that this run has completed, in order.
-spec fn counts_of_complete_steps() -> [PerAxis<Int>] {
-  later = Magnetometer.take_step.calls.filter_map(call => call.result)
-  if Magnetometer.take_zero_step returned _ { [no_counts] + later } else { later }
+// The counts of the steps after step 0 that this run has completed, in order.
+spec fn counts_of_later_steps() -> [PerAxis<Int>] {
+  Magnetometer.take_step.calls.filter_map(call => call.result)
 }
 
 // The counts of the readings that these calls took, in order.
 spec fn counts_of_readings(calls: [CallOf<Magnetometer.take_reading>]) -> [PerAxis<Int>] {
+  opaque
+
   calls.filter_map(call => call.result)
 }
 
