@@ -12,7 +12,7 @@ There are none.
 6. A reading that fails loses nothing: my zero and my holder stay as they were, and my running counts take in every good reply and nothing else.
 7. Steady drift never changes my answer. Adding the same counts from each step of a run to the next leaves the moment, positions and scatter exactly as they were, whenever both runs succeed. That's for the counts that the driver sees, so a step that's large enough to hide a turn of the counter is outside it. That takes a jump limit of 16,384 or more and a step beyond that limit, and no driver could see it.
 8. A run with a flux jump or too much drift never gives a moment, and never becomes my holder. With three or more readings at each step, a leap of more than my jump limit from one step's counts to the next is a flux jump too, and one wild reading never hides it.
-9. With three or more readings at each step, one wild reading among others that agree never changes the moment that a run gives me. Nor does it make my next single reading give a wrong moment, if I move the counters by no more than the jump limit from the run's last complete step.
+9. With three or more readings at each step, one wild reading among others that agree never changes the moment that a run gives me. Nor does one outvoted reading make my next single reading give a wrong moment, if I move the counters by no more than the jump limit from the run's last complete step.
 
 ## Other rules
 ### Single readings
