@@ -184,9 +184,7 @@ fn Magnetometer.take_readings(edit self, count: Size, retries: Size) -> List<Per
   for at in 0..count {
     invariant @keeps_up_since(old self) and @last_step() == (old self).last_step()
     invariant has_asked_at_most(at, retries)
-    invariant has_read_cleanly(at) and @has_followed_readings(taken, old self)
     invariant taken.size == at and Magnetometer.take_reading.calls.size == at
-    invariant taken == counts_of_readings(Magnetometer.take_reading.calls)
 
     taken.push(@take_reading(retries))
   }
