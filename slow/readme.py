@@ -22,7 +22,9 @@ with tempfile.TemporaryDirectory() as program:
                 file.write(text)
         else:
             commands = text.replace("PATH/TO/THIS/PACKAGE", shlex.quote(os.getcwd()))
-            ran = subprocess.run(["sh", "-ec", commands], cwd=program, capture_output=True, text=True)
+            ran = subprocess.run(
+                ["sh", "-ec", commands], cwd=program, capture_output=True, text=True
+            )
             assert ran.returncode == 0, ran
 
     assert re.search(r"\b2 tests passed", ran.stdout + ran.stderr), ran
